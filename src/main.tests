@@ -9,14 +9,28 @@ fn refusal(message: Str) -> CommandResult {
 
 test "a sett may be one argument or several" with scenarios {
   with_tool(() => {
-    expected = CommandResult { stdout: "K/4 R24 K24 Y/4 repeats every 104 threads\n" }
-    expect run_command("K4 R24 K24 Y4") == expected
-    expect run_command("'K4 R24 K24 Y4'") == expected
+    expected = CommandResult {
+      stdout: """
+        Warp: 26 threads, from left to right
+        Yarn  Wind  Total
+        R        3      3  cut from 6
+        Y        2      5  pivot
+        R        6     11
+        K        4     15  center
+        R        6     21
+        Y        2     23  pivot
+        R        3     26  cut from 6
+
+        """,
+    }
+
+    expect run_command("K4 R6 Y2 -t 26") == expected
+    expect run_command("'K4 R6 Y2' --threads 26") == expected
   })
 }
 
 test "a mistake in the sett is explained" with scenarios {
   with_tool(() => {
-    expect run_command("K4 R0") == refusal("stripe 2 should have from 1 to 100000 threads")
+    expect run_command("K4 R0 -t 26") == refusal("stripe 2 should have from 1 to 100000 threads")
   })
 }

@@ -1,0 +1,109 @@
+// Mirrors a sett across a given number of threads, with its first pivot in the middle.
+import ./sett { Sett, Threads }
+
+// Neighboring threads of one stripe. `stripe` is its position in the sett.
+pub data Run { stripe: Size, threads: Threads }
+
+// The runs from one edge to the other. `center` is the position of the middle one.
+pub data Winding { runs: List<Run>, center: Size } where center < runs.size
+
+pub spec fn Winding.threads(self) -> Int { @runs.sum(run => run.threads) }
+
+// Each run is followed by a neighbor in the sett, so a pivot is never followed by itself. No run
+// is wider than its stripe, and only the two at the edges may be narrower.
+pub spec fn Winding.follows(self, sett: Sett) -> Bool {
+  (every run in @runs {
+    run.stripe < sett.stripes.size and run.threads <= sett.stripes[run.stripe].threads
+  })
+    and (every at in 1..@runs.size { (@runs[at].stripe - @runs[at - 1].stripe).abs() == 1 })
+    and (every at in 1..@runs.size - 1 { is_whole(@runs[at], sett, @runs[at].stripe) })
+}
+
+// The first pivot has as many threads on its left as on its right, or one fewer, and the same
+// stripes on both sides.
+pub spec fn Winding.is_centered(self) -> Bool {
+  left = @runs[..@center].sum(run => run.threads)
+  right = @runs[@center + 1..].sum(run => run.threads)
+  @runs[@center].stripe == 0
+    and 0 <= right - left <= 1
+    and every step in 1..min(@center + 1, @runs.size - @center) {
+      @runs[@center - step].stripe == @runs[@center + step].stripe
+    }
+}
+
+// Going out from the center, either way, the first runs are all of the sett's stripes, uncut.
+pub spec fn Winding.shows_all_of(self, sett: Sett) -> Bool {
+  sett.stripes.size <= min(@center + 1, @runs.size - @center)
+    and every stripe in 0..sett.stripes.size {
+      is_whole(@runs[@center - stripe], sett, stripe)
+        and is_whole(@runs[@center + stripe], sett, stripe)
+    }
+}
+
+spec fn is_whole(run: Run, sett: Sett, stripe: Int) -> Bool {
+  run.stripe == stripe
+    and 0 <= stripe < sett.stripes.size
+    and run.threads == sett.stripes[stripe].threads
+}
+
+// Returns the fewest threads that show every stripe whole on both sides of the center.
+pub fn span(sett: Sett) -> Int { sett.repeat() + sett.stripes[sett.stripes.size - 1].threads }
+
+pub fn wind(sett: Sett, threads: Threads) -> Winding {
+  claim result.threads() == threads
+  claim result.follows(sett)
+  claim result.is_centered()
+  claim if span(sett) <= threads { result.shows_all_of(sett) }
+
+  middle = Run { stripe: 0, threads: min(sett.stripes[0].threads, threads) }
+  sides = threads - middle.threads
+  left = fan_out(sett, sides / 2)
+  right = fan_out(sett, sides - sides / 2)
+  Winding { runs: left.reversed() + [middle] + right, center: left.size }
+}
+
+// Lists one side's runs, from beside the center to the edge.
+fn fan_out(sett: Sett, room: Size) -> List<Run> {
+  claim result.sum(run => run.threads) == room
+  claim every at, run in result { run.stripe == stripe_at(sett.stripes.size, at + 1) }
+  claim every run in result { run.threads <= sett.stripes[run.stripe].threads }
+  claim every at in 0..result.size - 1 { is_whole(result[at], sett, result[at].stripe) }
+  claim if sett.stripes[1..].sum(stripe => stripe.threads) <= room {
+    result.size >= sett.stripes.size - 1
+      and every stripe in 1..sett.stripes.size { is_whole(result[stripe - 1], sett, stripe) }
+  }
+
+  var runs = List<Run>(), remaining = room
+  while remaining > 0 {
+    invariant every at, run in runs {
+      is_whole(run, sett, run.stripe) or (at == runs.size - 1 and remaining == 0)
+    }
+
+    invariant if sett.stripes[1..].sum(stripe => stripe.threads) <= room {
+      (if runs.size < sett.stripes.size - 1 {
+        sett.stripes[runs.size + 1..].sum(stripe => stripe.threads) <= remaining
+      })
+        and every at in 0..min(runs.size, sett.stripes.size - 1) {
+          is_whole(runs[at], sett, at + 1)
+        }
+    }
+
+    stripe = stripe_at(sett.stripes.size, runs.size + 1)
+    threads = min(sett.stripes[stripe].threads, remaining)
+    runs.push(Run { stripe, threads })
+    remaining -= threads
+  }
+
+  runs
+}
+
+// Returns the stripe that's `steps` stripes from the center. With four, that's 0 1 2 3 2 1 0 1 …
+fn stripe_at(stripes: Size, steps: Size) -> Size {
+  require stripes >= 2
+  claim result < stripes
+  claim if steps < stripes { result == steps }
+
+  cycle = 2 * (stripes - 1)
+  position = steps % cycle
+  if position < stripes { position } else { cycle - position }
+}
