@@ -11,6 +11,13 @@ test "a sett may be one argument or several" with scenarios {
   with_tool(() => {
     expected = CommandResult {
       stdout: """
+        Sett, from the center out: K/4 R6 Y/2
+        Yarn    Was  Now
+        K         4    4
+        R         6    6
+        Y         2    2
+        Repeat   18   18
+
         Warp: 26 threads, from left to right
         Yarn  Wind  Total
         R        3      3  cut from 6
@@ -32,5 +39,13 @@ test "a sett may be one argument or several" with scenarios {
 test "a mistake in the sett is explained" with scenarios {
   with_tool(() => {
     expect run_command("K4 R0 -t 26") == refusal("stripe 2 should have from 1 to 100000 threads")
+  })
+}
+
+test "a scarf that's too narrow is refused" with scenarios {
+  with_tool(() => {
+    expect run_command("K4 R24 K24 Y4 -t 13")
+      == refusal("keeping every stripe takes at least 14 threads")
+    expect run_command("K4 R24 K24 Y4 -t 13 --thinnest 1").exit_code == 0
   })
 }

@@ -1,10 +1,31 @@
 // Words the plan for the weaver.
 import unicode
+import ./fit { Plan }
+import ./scale
 import ./sett { Sett }
 import ./winding { Winding }
 
+pub fn describe(plan: Plan) -> Text {
+  [stripe_table(plan), winding_list(plan.reduced, plan.warp)].join("\n")
+}
+
+// Sets each stripe's new count beside its old one, and marks those that would have been too thin.
+fn stripe_table(plan: Plan) -> Text {
+  var rows: List<List<Text>> = [["Yarn", "Was", "Now"]]
+  for at, before in plan.original.stripes {
+    after = plan.reduced.stripes[at]
+    is_held = after.threads > scale.rounded(before.threads, plan.scale)
+    note = if is_held { "thin line kept" } else { "" }
+    rows.push([before.yarn, "{before.threads}", "{after.threads}", note])
+  }
+
+  rows.push(["Repeat", "{plan.original.repeat()}", "{plan.reduced.repeat()}"])
+  "Sett, from the center out: {plan.reduced.notation()}\n"
+    + unicode.format_table(rows, [:left, :right, :right])
+}
+
 // Lists the warp a stripe to a line, with a running total to check the count against.
-pub fn winding_list(sett: Sett, warp: Winding) -> Text {
+fn winding_list(sett: Sett, warp: Winding) -> Text {
   var rows: List<List<Text>> = [["Yarn", "Wind", "Total"]], total = 0
   for at, run in warp.runs {
     total += run.threads
