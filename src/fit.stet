@@ -1,27 +1,14 @@
-// Fits a sett to a scarf.
-import ./scale { Scale, full_size, is_in_proportion, is_reduction, reduce }
-import ./sett { Sett, Threads }
-import ./winding { Winding, span, wind }
+// Fits a sett to a scarf, by trying each pivot in the center at a range of scales.
+import ./looks
+import ./plan { Plan, Scarf, plan_at, threads_needed }
+import ./scale { Scale, full_size, reduce }
+import ./sett { Sett }
 
-pub data Scarf {
-  threads: Threads,
-  repeats: Threads = 1,   // the fewest whole repeats to have across it
-  thinnest: Threads = 2,  // no stripe is reduced below this
-}
+// The search goes down from the largest scale that fits to two thirds of it, in this many steps.
+// Even with one repeat across the scarf, that moves each edge halfway from pivot to pivot.
+const steps = 200
 
-// One way to weave a sett. Both setts are listed from the center outward.
-pub type Plan {
-  pub readonly scarf: Scarf,
-  pub readonly original: Sett,
-  pub readonly scale: Scale,
-  pub readonly reduced: Sett,
-  pub readonly warp: Winding,
-}
-  claim is_reduction(@original, @reduced)
-  claim is_in_proportion(@original, @reduced, @scale, @scarf.thinnest)
-  claim @warp.threads() == @scarf.threads
-  claim @warp.follows(@reduced) and @warp.is_centered() and @warp.shows_all_of(@reduced)
-  claim @scarf.repeats * @reduced.repeat() <= @scarf.threads
+pub type Center = first | last | either
 
 pub data TooNarrow { threads_needed: Int }
 
@@ -31,38 +18,59 @@ TooNarrow is Shown {
   }
 }
 
-pub fn fit(sett: Sett, scarf: Scarf) -> Plan {
-  claim if succeeds { result.scarf == scarf and result.original == sett }
+pub fn fit(sett: Sett, scarf: Scarf, center: Center = :either) -> Plan {
+  claim if succeeds {
+    result.scarf == scarf
+      and ((center != :last and result.original == sett)
+        or (center != :first and result.original == sett.flipped()))
+  }
 
-  scale = largest_scale(sett, scarf)
-    else fail TooNarrow { threads_needed: threads_needed(reduce(sett, 0, scarf.thinnest), scarf) }
-  plan_at(sett, scale, scarf) else panic("the largest scale that fits does fit")
+  var best: Plan? = none
+  if center != :last { improve(edit best, sett, scarf) }
+  if center != :first { improve(edit best, sett.flipped(), scarf) }
+  best else fail TooNarrow { threads_needed: narrowest(sett, scarf, center) }
 }
 
-fn threads_needed(reduced: Sett, scarf: Scarf) -> Int {
-  max(span(reduced), scarf.repeats * reduced.repeat())
+// Replaces `best` with any better plan that's centered on the sett's first stripe.
+fn improve(edit best: Plan?, sett: Sett, scarf: Scarf) {
+  claim best == old best or (best is some(plan) and plan.original == sett and plan.scarf == scarf)
+
+  largest = largest_scale(sett, scarf) else return
+  for step in 0..=steps {
+    scale = largest - largest * step / (3 * steps)
+    plan = plan_at(sett, scale, scarf) else panic("a smaller scale never needs more threads")
+    if best is some(rival) and not looks.is_better(plan, rival) { continue }
+    best = plan
+  }
 }
 
-// Returns none if the sett is too large at this scale.
-fn plan_at(original: Sett, scale: Scale, scarf: Scarf) -> Plan? {
-  reduced = reduce(original, scale, scarf.thinnest)
-  if threads_needed(reduced, scarf) > scarf.threads { return none }
-  Plan { scarf, original, scale, reduced, warp: wind(reduced, scarf.threads) }
+fn narrowest(sett: Sett, scarf: Scarf, center: Center) -> Int {
+  on_first = threads_at(sett, 0, scarf)
+  on_last = threads_at(sett.flipped(), 0, scarf)
+  match center {
+    :first => on_first
+    :last => on_last
+    :either => min(on_first, on_last)
+  }
 }
 
-// A smaller scale never needs more threads, so this can search by halves.
+// Returns none if the sett doesn't fit even with every stripe at its thinnest.
 fn largest_scale(sett: Sett, scarf: Scarf) -> Scale? {
-  if not fits(sett, 0, scarf) { return none }
+  if threads_at(sett, 0, scarf) > scarf.threads { return none }
 
   var fitting: Scale = 0, too_large = full_size + 1
   while too_large - fitting > 1 {
     middle = (fitting + too_large) / 2
-    if fits(sett, middle, scarf) { fitting = middle } else { too_large = middle }
+    if threads_at(sett, middle, scarf) <= scarf.threads {
+      fitting = middle
+    } else {
+      too_large = middle
+    }
   }
 
   fitting
 }
 
-fn fits(sett: Sett, scale: Scale, scarf: Scarf) -> Bool {
-  threads_needed(reduce(sett, scale, scarf.thinnest), scarf) <= scarf.threads
+fn threads_at(sett: Sett, scale: Scale, scarf: Scarf) -> Int {
+  threads_needed(reduce(sett, scale, scarf.thinnest), scarf)
 }

@@ -11,8 +11,30 @@ test "a sett that fits is left alone" {
 }
 
 test "a large sett is reduced, and keeps its thin lines" {
-  expect fitted("K/2 R96 K96 Y/2", Scarf { threads: 102 }) == "K/2 R24 K24 Y/2"
-  expect fitted("K/2 R96 K96 Y/2", Scarf { threads: 104, repeats: 2 }) == "K/2 R12 K12 Y/2"
+  expect fitted("K/2 R96 K96 Y/2", Scarf { threads: 102 }) == "K/2 R20 K20 Y/2"
+  expect fitted("K/2 R96 K96 Y/2", Scarf { threads: 120, repeats: 2 }) == "K/2 R12 K12 Y/2"
+}
+
+test "the center is the pivot that puts the edges in a broad stripe" {
+  // Centered on the other pivot, each width would end on a thin line or a sliver.
+  expect fitted("R/60 W2 K2 G/30", Scarf { threads: 188 }) == "R/60 W2 K2 G/30"
+  expect fitted("R/60 W2 K2 G/30", Scarf { threads: 158 }) == "G/30 K2 W2 R/60"
+}
+
+test "a sett that only just fits is reduced, to move a thin line in from the edges" {
+  plan = fit(parse("K/4 R24 K24 Y/4"), Scarf { threads: 108 })
+  expect plan.reduced.notation() == "K/3 R21 K21 Y/3"
+  expect plan.warp.runs[0].threads == 7 and looks.worse_edge(plan) == :broad_stripe
+}
+
+test "a small check isn't changed for the sake of its edges" {
+  expect fitted("K/4 W/4", Scarf { threads: each(200..205) }) == "K/4 W/4"
+}
+
+test "the weaver can choose the center" {
+  original = parse("K/4 R24 K24 Y/4")
+  expect fit(original, Scarf { threads: 140 }, :first).reduced.notation() == "K/4 R24 K24 Y/4"
+  expect fit(original, Scarf { threads: 140 }, :last).reduced.notation() == "Y/4 K24 R24 K/4"
 }
 
 test "a scarf that's too narrow is refused, with the width that would do" {
@@ -30,7 +52,7 @@ test "a scarf is refused only if the thinnest stripes don't fit" (
   thin = counts.map(count => min(count, thinnest))
   (first, last) = (thin[0], thin[thin.size - 1])
   repeat = first + last + 2 * thin[1..thin.size - 1].sum()
-  needed = max(repeat + last, repeats * repeat)
+  needed = max(repeat + min(first, last), repeats * repeat)
 
   _ = fit(sett_of(counts), Scarf { threads, repeats, thinnest }) catch e {
     expect e.threads_needed == needed and needed > threads

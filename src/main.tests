@@ -18,6 +18,10 @@ test "a sett may be one argument or several" with scenarios {
         Y         2    2
         Repeat   18   18
 
+        The scarf is 1.44 repeats wide, and its proportions are off by 0.0%.
+        The edges fall in a broad stripe.
+        The two sides match exactly.
+
         Warp: 26 threads, from left to right
         Yarn  Wind  Total
         R        3      3  cut from 6

@@ -1,12 +1,13 @@
 // Words the plan for the weaver.
 import unicode
-import ./fit { Plan }
+import ./looks
+import ./plan { Plan }
 import ./scale
 import ./sett { Sett }
 import ./winding { Winding }
 
 pub fn describe(plan: Plan) -> Text {
-  [stripe_table(plan), winding_list(plan.reduced, plan.warp)].join("\n")
+  [stripe_table(plan), layout(plan), winding_list(plan.reduced, plan.warp)].join("\n")
 }
 
 // Sets each stripe's new count beside its old one, and marks those that would have been too thin.
@@ -22,6 +23,31 @@ fn stripe_table(plan: Plan) -> Text {
   rows.push(["Repeat", "{plan.original.repeat()}", "{plan.reduced.repeat()}"])
   "Sett, from the center out: {plan.reduced.notation()}\n"
     + unicode.format_table(rows, [:left, :right, :right])
+}
+
+fn layout(plan: Plan) -> Text {
+  repeats = F64(plan.scarf.threads) / F64(plan.reduced.repeat())
+  moved = 100.0 * looks.distortion(plan)
+  edges = match looks.worse_edge(plan) {
+    :broad_stripe => "The edges fall in a broad stripe."
+    :thin_line =>
+      "An edge falls on a narrow stripe. Another width or number of repeats may avoid that."
+    :sliver =>
+      "An edge cuts a stripe to a sliver. Another width or number of repeats may avoid that."
+  }
+
+  symmetry = if looks.has_odd_thread(plan) {
+    "The right side has one thread more than the left."
+  } else {
+    "The two sides match exactly."
+  }
+
+  """
+    The scarf is {repeats.to_fixed(2)} repeats wide, and its proportions are off by {moved.to_fixed(1)}%.
+    {edges}
+    {symmetry}
+
+    """
 }
 
 // Lists the warp a stripe to a line, with a running total to check the count against.

@@ -69,6 +69,9 @@ fn read_threads(count: Str) -> Threads? { Threads.of(try count.to_int()) }
 
 pub fn Sett.is_pivot(self, stripe: Int) -> Bool { stripe == 0 or stripe == @stripes.size - 1 }
 
+// Returns the same tartan, listed from its other pivot.
+pub fn Sett.flipped(self) -> Sett { Sett { stripes: @stripes.reversed() } }
+
 // Returns the threads in one whole repeat, which has each pivot once and every other stripe twice.
 pub fn Sett.repeat(self) -> Int {
   2 * @stripes.sum(stripe => stripe.threads)

@@ -1,0 +1,38 @@
+// A plan is one way to weave a sett at a given width. Only this module can make one, and every
+// plan keeps the rules, so the search in fit.stet is free to prefer any of them.
+import ./scale { Scale, is_in_proportion, is_reduction, reduce }
+import ./sett { Sett, Threads }
+import ./winding { Winding, span, wind }
+
+pub data Scarf {
+  threads: Threads,
+  repeats: Threads = 1,   // the fewest whole repeats to have across it
+  thinnest: Threads = 2,  // no stripe is reduced below this
+}
+
+// Both setts are listed from the center outward.
+pub type Plan {
+  pub readonly scarf: Scarf,
+  pub readonly original: Sett,
+  pub readonly scale: Scale,
+  pub readonly reduced: Sett,
+  pub readonly warp: Winding,
+}
+  claim is_reduction(@original, @reduced)
+  claim is_in_proportion(@original, @reduced, @scale, @scarf.thinnest)
+  claim @warp.threads() == @scarf.threads
+  claim @warp.follows(@reduced) and @warp.is_centered() and @warp.shows_all_of(@reduced)
+  claim @scarf.repeats * @reduced.repeat() <= @scarf.threads
+
+pub fn threads_needed(reduced: Sett, scarf: Scarf) -> Int {
+  max(span(reduced), scarf.repeats * reduced.repeat())
+}
+
+// Returns none if the sett is too large at this scale.
+pub fn plan_at(original: Sett, scale: Scale, scarf: Scarf) -> Plan? {
+  claim if result is some(plan) { plan.original == original and plan.scarf == scarf }
+
+  reduced = reduce(original, scale, scarf.thinnest)
+  if threads_needed(reduced, scarf) > scarf.threads { return none }
+  Plan { scarf, original, scale, reduced, warp: wind(reduced, scarf.threads) }
+}
