@@ -1,39 +1,80 @@
 // The command line. This is the only module that reaches the outside world.
 import cli
+import colors { Color }
 import io
 import ./fit
-import ./plan { Scarf }
+import ./palette
+import ./plan { Plan, Scarf }
 import ./report
-import ./sett
+import ./sett { Sett, Threads }
+import ./weave
 
 type Words = List<Text> where it.size > 0
 
 // Fits a tartan to a scarf. SETT lists its stripes from pivot to pivot, as in K/4 R24 K24 Y/4.
 data Options {
   sett: Words,
-  threads: sett.Threads,         // the scarf's width, in warp threads
-  repeats: sett.Threads = 1,     // fit at least N whole repeats across the scarf
-  thinnest: sett.Threads = 2,    // reduce no stripe below N threads
+  threads: Threads,              // the scarf's width, in warp threads
+  repeats: Threads = 1,          // fit at least N whole repeats across the scarf
+  thinnest: Threads = 2,         // reduce no stripe below N threads
   center: fit.Center = :either,  // the pivot to put in the middle
+  out: cli.File?,                // save a picture of the cloth, as PPM
+  zoom: weave.Zoom = 4,          // pixels for each thread
+  color: List<(Text, Color)>,    // a yarn's color, as in R=#b02030 or B=navy
 }
 
 Options is cli.Cli {
-  sett as "SETT", threads as "-t --threads N", center as "--center"
+  sett as "SETT",
+  threads as "-t --threads N",
+  center as "--center",
+  out as "-o --out FILE",
+  color as "--color YARN=COLOR"
+}
+
+// Options that can't be used as they were given.
+data Misuse { message: LogLine }
+
+// Gathers an option such as --color. A yarn that isn't in the sett is most likely a slip, and
+// ignoring it would leave the yarn that was meant without its value.
+fn by_yarn<T: Copy>(option: Literal, pairs: [(Text, T)], tartan: Sett) -> Map<Text, T> {
+  var values = Map<Text, T>()
+  for (name, value) in pairs {
+    yarn = name.upper_ascii()
+    if not tartan.stripes.any(stripe => stripe.yarn == yarn) {
+      fail Misuse { message: "{option} names {yarn}, which isn't in the sett" }
+    }
+
+    if values.has(yarn) { fail Misuse { message: "{option} names {yarn} twice" } }
+    values[yarn] = value
+  }
+
+  values
+}
+
+fn save_picture(path: Path, chosen: Plan, dyes: Map<Text, Color>, zoom: weave.Zoom) {
+  warp = weave.thread_colors(chosen.warp, palette.stripe_colors(chosen.reduced, dyes))
+  cloth = weave.Cloth { warp, weft: warp }
+  io.save_with(path, add => cloth.draw(zoom, add))
 }
 
 fn run(options: Options) {
-  original = sett.parse(options.sett.join(" "))
+  tartan = sett.parse(options.sett.join(" "))
+  dyes = by_yarn("--color", options.color, tartan)
   scarf = Scarf { threads: options.threads, repeats: options.repeats, thinnest: options.thinnest }
 
-  io.write_stdout(report.describe(fit.fit(original, scarf, options.center)))
+  chosen = fit.fit(tartan, scarf, options.center)
+  if options.out is some(file) { save_picture(file.path(), chosen, dyes, options.zoom) }
+  io.write_stdout(report.describe(chosen))
 }
 
 fn main() -> u8 {
   options = cli.read<Options>("tartan") catch e { return cli.report(e) }
   run(options) catch e {
     return match e {
+      Misuse(misuse) => io.report(2, "tartan: {misuse.message}")
       sett.SettError(mistake) => io.report(2, "tartan: {mistake}")
       fit.TooNarrow(reason) => io.report(2, "tartan: {reason}")
+      palette.NoColor(reason) => io.report(2, "tartan: {reason}")
       io.Error(reason) => io.report(3, "tartan: {reason}")
     }
   }

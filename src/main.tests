@@ -1,5 +1,5 @@
 // These tests run the real main on a simulated machine.
-import server/scenarios { CommandResult, run_command }
+import server/scenarios { CommandResult, read_file_bytes, run_command }
 
 fn with_tool(scene: fn()) { scenarios.run(main, autostart: false, scene) }
 
@@ -51,5 +51,34 @@ test "a scarf that's too narrow is refused" with scenarios {
     expect run_command("K4 R24 K24 Y4 -t 13")
       == refusal("keeping every stripe takes at least 14 threads")
     expect run_command("K4 R24 K24 Y4 -t 13 --thinnest 1").exit_code == 0
+  })
+}
+
+test "the picture is the winding list, woven across itself" with scenarios {
+  with_tool(() => {
+    arguments = "K1 W2 -t 5 -o a.ppm --zoom 1 --color k=black --color 'W=#ff8001'"
+    expect run_command(arguments).exit_code == 0
+
+    var expected = copy "P6\n5 5\n255\n".bytes
+    for yarn in ["WWWWW", "WWWWW", "KKKWK", "WWKWW", "WWWWW"].join("").bytes {
+      expected.extend(if yarn == 'K' { [0, 0, 0] } else { [255, 128, 1] })
+    }
+
+    expect read_file_bytes("a.ppm") == expected
+  })
+}
+
+test "a picture needs a color for each yarn, and a place to go" with scenarios {
+  with_tool(() => {
+    expect run_command("K4 Q6 -t 30").exit_code == 0
+    expect run_command("K4 Q6 -t 30 -o a.ppm")
+      == refusal("there's no standard color for Q, so give it one, as in --color Q=teal")
+    expect read_file_bytes("a.ppm") is none
+    expect run_command("K4 R6 -t 30 --color G=teal")
+      == refusal("--color names G, which isn't in the sett")
+    expect run_command("K4 R6 -t 30 --color R=red --color r=pink")
+      == refusal("--color names R twice")
+    expect run_command("K4 R6 -t 30 --color R=reddish").exit_code == 2
+    expect run_command("K4 R6 -t 30 -o missing/a.ppm").exit_code == 3
   })
 }

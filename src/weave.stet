@@ -1,0 +1,89 @@
+// Draws a 2/2 twill as a binary PPM. The warp runs down the picture, and the weft runs across it.
+import colors { Color }
+import ./winding { Winding }
+
+// Pixels for each thread.
+pub type Zoom = Int where 1 <= it <= 32
+
+// A color for each warp thread from the left, and for each weft thread from the top.
+pub data Cloth { warp: List<Color>, weft: List<Color> }
+
+pub fn thread_colors(winding: Winding, stripe_colors: [Color]) -> List<Color> {
+  var threads = List<Color>()
+  for run in winding.runs { threads.grow_by(run.threads, stripe_colors[run.stripe]) }
+  threads
+}
+
+// At a column and a row, 0 and 1 are the two crossings for which the warp thread is on top, and 2
+// and 3 are those for the weft.
+fn phase(column: Size, row: Size) -> Int { (column + row) % 4 }
+
+fn is_warp_on_top(column: Size, row: Size) -> Bool { phase(column, row) < 2 }
+
+// Each thread goes over two and under two, and each row is the one above it, moved left by one.
+pub proof fn is_a_twill(column: Size, row: Size) {
+  require column <= 1 << 48, row <= 1 << 48
+  claim is_warp_on_top(column + 2, row) != is_warp_on_top(column, row)
+  claim is_warp_on_top(column, row + 2) != is_warp_on_top(column, row)
+  claim is_warp_on_top(column, row + 1) == is_warp_on_top(column + 1, row)
+}
+
+// Passes the picture to `add` a line at a time, so a long scarf takes little memory.
+pub fn Cloth.draw<E>(self, zoom: Zoom, add: fn([u8]) fails E) {
+  add("P6\n{@warp.size * zoom} {@weft.size * zoom}\n255\n")
+
+  light = lighting(zoom)
+  var line = List<u8>()
+  for row, weft_color in @weft {
+    for y in 0..zoom {
+      line.clear()
+      for column, warp_color in @warp {
+        color = if is_warp_on_top(column, row) { warp_color } else { weft_color }
+        start = (phase(column, row) * zoom + y) * zoom
+        for brightness in light[start..start + zoom] {
+          line.extend([
+            lit(color.red(), brightness),
+            lit(color.green(), brightness),
+            lit(color.blue(), brightness),
+          ])
+        }
+      }
+
+      add(line)
+    }
+  }
+}
+
+// Returns the brightness of each pixel of a crossing, by its phase, then its y, then its x. Without
+// this shading the twill's diagonal would vanish wherever a color crosses itself.
+fn lighting(zoom: Zoom) -> List<F64> {
+  if zoom == 1 { return List.filled(4, 0.0) }
+
+  var light = List<F64>()
+  for crossing in 0..4 {
+    for y in 0..zoom {
+      for x in 0..zoom {
+        (along, across) = if crossing < 2 { (y, x) } else { (x, y) }
+        light.push(
+          float_light(centered(crossing % 2 * zoom + along, 2 * zoom), centered(across, zoom))
+        )
+      }
+    }
+  }
+
+  light
+}
+
+// Returns where a pixel's middle is in a stretch of pixels, from -1 to 1.
+fn centered(pixel: Int, size: Int) -> F64 { F64(2 * pixel + 1 - size) / F64(size) }
+
+// A float is the length of thread that shows between two dives. It's brightest at its crown, and
+// falls into shadow at its sides and its ends. 0 is the yarn's own color.
+fn float_light(along: F64, across: F64) -> F64 {
+  0.16 - 0.36 * along * along - 0.2 * across * across
+}
+
+// A little of the light is sheen, which doesn't depend on the dye, so black yarn has texture too.
+fn lit(channel: u8, brightness: F64) -> u8 {
+  u8((F64(channel) + brightness * (0.6 * F64(channel) + 50.0)).round().to_int_clamped(0, 255))
+}
