@@ -3,10 +3,11 @@ import cli
 import colors { Color }
 import io
 import ./fit
+import ./measure { Density, Inches }
 import ./palette
 import ./plan { Plan, Scarf }
 import ./report
-import ./sett { Sett, Threads }
+import ./sett { Sett, Threads, max_threads }
 import ./weave
 
 type Words = List<Text> where it.size > 0
@@ -14,7 +15,10 @@ type Words = List<Text> where it.size > 0
 // Fits a tartan to a scarf. SETT lists its stripes from pivot to pivot, as in K/4 R24 K24 Y/4.
 data Options {
   sett: Words,
-  threads: Threads,              // the scarf's width, in warp threads
+  threads: Threads?,             // the scarf's width, in warp threads
+  width: Inches?,                // or its width on the loom
+  length: Inches?,               // its woven length
+  epi: Density?,                 // ends per inch, for --width and --length
   repeats: Threads = 1,          // fit at least N whole repeats across the scarf
   thinnest: Threads = 2,         // reduce no stripe below N threads
   center: fit.Center = :either,  // the pivot to put in the middle
@@ -26,6 +30,9 @@ data Options {
 Options is cli.Cli {
   sett as "SETT",
   threads as "-t --threads N",
+  width as "--width INCHES",
+  length as "--length INCHES",
+  epi as "--epi N",
   center as "--center",
   out as "-o --out FILE",
   color as "--color YARN=COLOR"
@@ -33,6 +40,24 @@ Options is cli.Cli {
 
 // Options that can't be used as they were given.
 data Misuse { message: LogLine }
+
+fn requested_scarf(options: Options) -> Scarf {
+  threads = match (options.threads, options.width) {
+    (some(count), none) => count
+    (none, some(width)) => to_threads("--width", width, options.epi)
+    else => fail Misuse { message: "give either --threads or --width" }
+  }
+
+  var scarf = Scarf { threads, repeats: options.repeats, thinnest: options.thinnest }
+  if options.length is some(length) { scarf.picks = to_threads("--length", length, options.epi) }
+  scarf
+}
+
+fn to_threads(option: Literal, inches: Inches, epi: Density?) -> Threads {
+  density = epi else fail Misuse { message: "{option} needs --epi" }
+  measure.threads_in(inches, density)
+    else fail Misuse { message: "{option} should come to between 1 and {max_threads} threads" }
+}
 
 // Gathers an option such as --color. A yarn that isn't in the sett is most likely a slip, and
 // ignoring it would leave the yarn that was meant without its value.
@@ -52,15 +77,19 @@ fn by_yarn<T: Copy>(option: Literal, pairs: [(Text, T)], tartan: Sett) -> Map<Te
 }
 
 fn save_picture(path: Path, chosen: Plan, dyes: Map<Text, Color>, zoom: weave.Zoom) {
-  warp = weave.thread_colors(chosen.warp, palette.stripe_colors(chosen.reduced, dyes))
-  cloth = weave.Cloth { warp, weft: warp }
+  stripe_colors = palette.stripe_colors(chosen.reduced, dyes)
+  cloth = weave.Cloth {
+    warp: weave.thread_colors(chosen.warp, stripe_colors),
+    weft: weave.thread_colors(chosen.weft, stripe_colors),
+  }
+
   io.save_with(path, add => cloth.draw(zoom, add))
 }
 
 fn run(options: Options) {
   tartan = sett.parse(options.sett.join(" "))
   dyes = by_yarn("--color", options.color, tartan)
-  scarf = Scarf { threads: options.threads, repeats: options.repeats, thinnest: options.thinnest }
+  scarf = requested_scarf(options)
 
   chosen = fit.fit(tartan, scarf, options.center)
   if options.out is some(file) { save_picture(file.path(), chosen, dyes, options.zoom) }

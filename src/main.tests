@@ -82,3 +82,37 @@ test "a picture needs a color for each yarn, and a place to go" with scenarios {
     expect run_command("K4 R6 -t 30 -o missing/a.ppm").exit_code == 3
   })
 }
+
+test "a width in inches is the same as its threads" with scenarios {
+  with_tool(() => {
+    in_threads = run_command("K4 R24 K24 Y4 -t 103")
+    expect in_threads.exit_code == 0
+    expect run_command("K4 R24 K24 Y4 --width 8.25 --epi 12.5") == in_threads
+  })
+}
+
+test "a length adds the weft, and the picture is then the whole scarf" with scenarios {
+  with_tool(() => {
+    printed = run_command("K4 R6 Y2 -t 26 --length 5 --epi 10 -o a.ppm --zoom 2").stdout
+    expect printed.contains(
+      "Weft: 50 picks, from top to bottom\nR5 K4 R6 Y2 R6 K4 R6 Y2 R6 K4 R5\n"
+    )
+    expect read_file_bytes("a.ppm") is some(picture) and picture.starts_with("P6\n52 100\n255\n")
+  })
+}
+
+test "a size that's missing, doubled or out of range is refused" with scenarios {
+  with_tool(() => {
+    expect run_command("K4 R6") == refusal("give either --threads or --width")
+    expect run_command("K4 R6 -t 30 --width 3 --epi 10")
+      == refusal("give either --threads or --width")
+    expect run_command("K4 R6 --width 3") == refusal("--width needs --epi")
+    expect run_command("K4 R6 -t 30 --length 60") == refusal("--length needs --epi")
+    expect run_command("K4 R6 --width 0 --epi 10")
+      == refusal("--width should come to between 1 and 100000 threads")
+    expect run_command("K4 R6 -t 30 --length 10001 --epi 10")
+      == refusal("--length should come to between 1 and 100000 threads")
+    expect run_command("K4 R6 --width 3 --epi 0").exit_code == 2
+    expect run_command("K4 R6 -t 0").exit_code == 2
+  })
+}

@@ -6,22 +6,27 @@ import ./winding { Winding, span, wind }
 
 pub data Scarf {
   threads: Threads,
-  repeats: Threads = 1,   // the fewest whole repeats to have across it
-  thinnest: Threads = 2,  // no stripe is reduced below this
+  picks: Threads? = none,  // weft threads, if the length is known
+  repeats: Threads = 1,    // the fewest whole repeats to have across it
+  thinnest: Threads = 2,   // no stripe is reduced below this
 }
 
-// Both setts are listed from the center outward.
+// Both setts are listed from the center outward. If the length isn't known, the weft makes a
+// square.
 pub type Plan {
   pub readonly scarf: Scarf,
   pub readonly original: Sett,
   pub readonly scale: Scale,
   pub readonly reduced: Sett,
   pub readonly warp: Winding,
+  pub readonly weft: Winding,
 }
   claim is_reduction(@original, @reduced)
   claim is_in_proportion(@original, @reduced, @scale, @scarf.thinnest)
   claim @warp.threads() == @scarf.threads
   claim @warp.follows(@reduced) and @warp.is_centered() and @warp.shows_all_of(@reduced)
+  claim @weft.threads() == (@scarf.picks else @scarf.threads)
+  claim @weft.follows(@reduced) and @weft.is_centered()
   claim @scarf.repeats * @reduced.repeat() <= @scarf.threads
 
 pub fn threads_needed(reduced: Sett, scarf: Scarf) -> Int {
@@ -34,5 +39,7 @@ pub fn plan_at(original: Sett, scale: Scale, scarf: Scarf) -> Plan? {
 
   reduced = reduce(original, scale, scarf.thinnest)
   if threads_needed(reduced, scarf) > scarf.threads { return none }
-  Plan { scarf, original, scale, reduced, warp: wind(reduced, scarf.threads) }
+  warp = wind(reduced, scarf.threads)
+  weft = wind(reduced, scarf.picks else scarf.threads)
+  Plan { scarf, original, scale, reduced, warp, weft }
 }

@@ -1,13 +1,22 @@
 // Words the plan for the weaver.
 import unicode
+import unicode/wrapping
 import ./looks
 import ./plan { Plan }
 import ./scale
 import ./sett { Sett }
 import ./winding { Winding }
 
+const line_width = 72.0
+
 pub fn describe(plan: Plan) -> Text {
-  [stripe_table(plan), layout(plan), winding_list(plan.reduced, plan.warp)].join("\n")
+  var sections: List<Text> = [
+    stripe_table(plan),
+    layout(plan),
+    winding_list(plan.reduced, plan.warp),
+  ]
+  if plan.scarf.picks is some(picks) { sections.push(weft_order(plan, picks)) }
+  sections.join("\n")
 }
 
 // Sets each stripe's new count beside its old one, and marks those that would have been too thin.
@@ -71,4 +80,11 @@ fn winding_list(sett: Sett, warp: Winding) -> Text {
 
   "Warp: {total} threads, from left to right\n"
     + unicode.format_table(rows, [:left, :right, :right])
+}
+
+// The weft is several times as long a list as the warp, so it's set as a paragraph.
+fn weft_order(plan: Plan, picks: Int) -> Text {
+  words = plan.weft.runs.map(run => "{plan.reduced.stripes[run.stripe].yarn}{run.threads}")
+  lines = wrapping.at_spaces(words.join(" "), line_width, line => F64(line.size))
+  "Weft: {picks} picks, from top to bottom\n" + lines.join("\n") + "\n"
 }
