@@ -9,6 +9,7 @@ import ./plan { Plan, Scarf }
 import ./report
 import ./sett { Sett, Threads, max_threads }
 import ./weave
+import ./yardage { Supply, Waste, Yards }
 
 type Words = List<Text> where it.size > 0
 
@@ -19,6 +20,8 @@ data Options {
   width: Inches?,                // or its width on the loom
   length: Inches?,               // its woven length
   epi: Density?,                 // ends per inch, for --width and --length
+  stock: List<(Text, Yards)>,    // how much of a yarn you have
+  waste: Waste = 24,             // warp that isn't woven, with the fringe
   repeats: Threads = 1,          // fit at least N whole repeats across the scarf
   thinnest: Threads = 2,         // reduce no stripe below N threads
   center: fit.Center = :either,  // the pivot to put in the middle
@@ -33,10 +36,15 @@ Options is cli.Cli {
   width as "--width INCHES",
   length as "--length INCHES",
   epi as "--epi N",
+  stock as "--stock YARN=YARDS",
+  waste as "--waste INCHES",
   center as "--center",
   out as "-o --out FILE",
   color as "--color YARN=COLOR"
 }
+
+// The plan was printed, but the stock doesn't cover it.
+data ShortOfYarn {}
 
 // Options that can't be used as they were given.
 data Misuse { message: LogLine }
@@ -57,6 +65,17 @@ fn to_threads(option: Literal, inches: Inches, epi: Density?) -> Threads {
   density = epi else fail Misuse { message: "{option} needs --epi" }
   measure.threads_in(inches, density)
     else fail Misuse { message: "{option} should come to between 1 and {max_threads} threads" }
+}
+
+// Returns none if there's no length to work out the yardage from.
+fn requested_supply(options: Options, tartan: Sett) -> Supply? {
+  stock = by_yarn("--stock", options.stock, tartan)
+  if options.length is not none and options.epi is some(density) {
+    return Supply { density, waste: options.waste, stock }
+  }
+
+  if not stock.is_empty() { fail Misuse { message: "--stock needs --length and --epi" } }
+  none
 }
 
 // Gathers an option such as --color. A yarn that isn't in the sett is most likely a slip, and
@@ -86,20 +105,29 @@ fn save_picture(path: Path, chosen: Plan, dyes: Map<Text, Color>, zoom: weave.Zo
   io.save_with(path, add => cloth.draw(zoom, add))
 }
 
+fn check_stock(chosen: Plan, supply: Supply) {
+  needs = yardage.needs(chosen, supply)
+  io.write_stdout("\n" + report.yarn_table(needs, supply))
+  if needs.any(need => need.shortfall() > 0) { fail ShortOfYarn {} }
+}
+
 fn run(options: Options) {
   tartan = sett.parse(options.sett.join(" "))
   dyes = by_yarn("--color", options.color, tartan)
   scarf = requested_scarf(options)
+  supply = requested_supply(options, tartan)
 
   chosen = fit.fit(tartan, scarf, options.center)
   if options.out is some(file) { save_picture(file.path(), chosen, dyes, options.zoom) }
   io.write_stdout(report.describe(chosen))
+  if supply is some(known) { check_stock(chosen, known) }
 }
 
 fn main() -> u8 {
   options = cli.read<Options>("tartan") catch e { return cli.report(e) }
   run(options) catch e {
     return match e {
+      ShortOfYarn(_) => io.report(1, "tartan: there isn't enough yarn in stock for this scarf")
       Misuse(misuse) => io.report(2, "tartan: {misuse.message}")
       sett.SettError(mistake) => io.report(2, "tartan: {mistake}")
       fit.TooNarrow(reason) => io.report(2, "tartan: {reason}")

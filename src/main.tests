@@ -116,3 +116,31 @@ test "a size that's missing, doubled or out of range is refused" with scenarios 
     expect run_command("K4 R6 -t 0").exit_code == 2
   })
 }
+
+test "a shortage is listed with the plan, and the exit code says so" with scenarios {
+  with_tool(() => {
+    scarf = "K40 R40 --width 10 --length 60 --epi 20 --center first"
+    expect run_command("{scarf} --stock K=484 --stock r=384").exit_code == 0
+
+    short = run_command("{scarf} --stock K=84")
+    expect short.exit_code == 1
+    expect short.stderr == "tartan: there isn't enough yarn in stock for this scarf\n"
+    expect short.stdout.contains("Warp: 200 threads")
+    expect short.stdout.ends_with("""
+      Yarn, with 10% take-up and 24 inches of loom waste
+      Yarn  Ends  Picks  Yards  Stock
+      K      120    600    484     84  short by 400
+      R       80    600    384      ?
+
+      """)
+  })
+}
+
+test "stock that can't be checked is refused" with scenarios {
+  with_tool(() => {
+    expect run_command("K4 R6 -t 30 --stock K=9") == refusal("--stock needs --length and --epi")
+    expect run_command("K4 R6 -t 30 --length 9 --epi 10 --stock KK=9")
+      == refusal("--stock names KK, which isn't in the sett")
+    expect run_command("K4 R6 -t 30 --length 9 --epi 10 --stock K=-1").exit_code == 2
+  })
+}

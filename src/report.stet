@@ -6,6 +6,7 @@ import ./plan { Plan }
 import ./scale
 import ./sett { Sett }
 import ./winding { Winding }
+import ./yardage { Need, Supply, take_up_percent }
 
 const line_width = 72.0
 
@@ -87,4 +88,16 @@ fn weft_order(plan: Plan, picks: Int) -> Text {
   words = plan.weft.runs.map(run => "{plan.reduced.stripes[run.stripe].yarn}{run.threads}")
   lines = wrapping.at_spaces(words.join(" "), line_width, line => F64(line.size))
   "Weft: {picks} picks, from top to bottom\n" + lines.join("\n") + "\n"
+}
+
+pub fn yarn_table(needs: [Need], supply: Supply) -> Text {
+  var rows: List<List<Text>> = [["Yarn", "Ends", "Picks", "Yards", "Stock"]]
+  for need in needs {
+    stock = if need.in_stock is some(yards) { "{yards}" } else { "?" }
+    note = if need.shortfall() > 0 { "short by {need.shortfall()}" } else { "" }
+    rows.push([need.yarn, "{need.ends}", "{need.picks}", "{need.yards}", stock, note])
+  }
+
+  "Yarn, with {take_up_percent}% take-up and {supply.waste} inches of loom waste\n"
+    + unicode.format_table(rows, [:left, :right, :right, :right, :right])
 }

@@ -1,0 +1,87 @@
+// Works out how much of each yarn a plan takes, and sets that against the weaver's stock.
+import ./measure { Density }
+import ./plan { Plan }
+import ./sett { Sett }
+import ./winding { Winding }
+
+// A thread bends over and under the others, so it's this much longer than the cloth.
+pub const take_up_percent = 10
+
+pub type Yards = Int where it >= 0, "can't be a negative number of yards"
+pub type Waste = Int where 0 <= it <= 1000
+
+pub data Supply {
+  density: Density,
+  waste: Waste,             // inches of each warp thread that aren't woven
+  stock: Map<Text, Yards>,  // a yarn that isn't here isn't checked
+}
+
+// `ends` counts the yarn's threads in the warp, and `picks` those in the weft.
+pub data Need { yarn: Text, ends: Int, picks: Int, yards: Int, in_stock: Yards? }
+
+// Returns the yards that the weaver has to find, which is 0 if she has enough or didn't say.
+pub fn Need.shortfall(self) -> Int {
+  if @in_stock is some(yards) and yards < @yards { @yards - yards } else { 0 }
+}
+
+spec fn threads_of(yarn: Text, winding: Winding, sett: Sett) -> Int {
+  winding.runs.sum(run => if sett.stripes.get(run.stripe)?.yarn == yarn { run.threads } else { 0 })
+}
+
+// Whether `yards` is enough for a yarn's ends and picks. An end runs the length of the scarf and a
+// pick its width, both with take-up, and each end has its waste. To keep them exact, lengths are
+// in hundredths of an inch, multiplied by the threads in a thousand inches.
+spec fn is_enough(yards: Int, ends: Int, picks: Int, plan: Plan, supply: Supply) -> Bool {
+  end = plan.weft.threads() * 1000 * 110 + supply.waste * 100 * supply.density.units
+  pick = plan.warp.threads() * 1000 * 110
+  yards * 36 * 100 * supply.density.units >= ends * end + picks * pick
+}
+
+// Returns a Need for each yarn, in the sett's order.
+pub fn needs(plan: Plan, supply: Supply) -> List<Need> {
+  claim every stripe in plan.reduced.stripes {
+    any need in result { need.yarn == stripe.yarn }
+  }
+
+  claim every need in result {
+    need.ends == threads_of(need.yarn, plan.warp, plan.reduced)
+      and need.picks == threads_of(need.yarn, plan.weft, plan.reduced)
+      and need.in_stock == supply.stock.get(need.yarn)
+  }
+
+  claim every need in result {
+    is_enough(need.yards, need.ends, need.picks, plan, supply)
+      and not is_enough(need.yards - 1, need.ends, need.picks, plan, supply)
+  }
+
+  in_warp = threads_by_yarn(plan.warp, plan.reduced)
+  in_weft = threads_by_yarn(plan.weft, plan.reduced)
+  yarns = Set.of(plan.reduced.stripes.map(stripe => stripe.yarn))
+  yarns.keys().map(yarn => {
+    (ends, picks) = (in_warp.get(yarn) else 0, in_weft.get(yarn) else 0)
+    yards = yards_for(ends, picks, plan, supply)
+    Need { yarn, ends, picks, yards, in_stock: supply.stock.get(yarn) }
+  })
+}
+
+fn threads_by_yarn(winding: Winding, sett: Sett) -> Map<Text, Int> {
+  claim every yarn: Text { (result.get(yarn) else 0) == threads_of(yarn, winding, sett) }
+
+  var totals = Map<Text, Int>()
+  for run in winding.runs {
+    totals.get_or_insert(sett.stripes[run.stripe].yarn, 0) += run.threads
+  }
+
+  totals
+}
+
+// Rounds up, and only once, so the answer is never short and never a whole yard over.
+fn yards_for(ends: Int, picks: Int, plan: Plan, supply: Supply) -> Int {
+  claim is_enough(result, ends, picks, plan, supply)
+  claim not is_enough(result - 1, ends, picks, plan, supply)
+
+  crossings = ends * (plan.scarf.picks else plan.scarf.threads) + picks * plan.scarf.threads
+  woven = crossings * 10 * (100 + take_up_percent)
+  wasted = ends * supply.waste * supply.density.units
+  (woven + wasted).ceil_div(36 * supply.density.units)
+}
