@@ -3,6 +3,7 @@ import ./looks
 import ./plan { Plan, Scarf, plan_at, threads_needed }
 import ./scale { Scale, full_size, reduce }
 import ./sett { Sett }
+import ./yardage { Supply }
 
 // The search goes down from the largest scale that fits to two thirds of it, in this many steps.
 // Even with one repeat across the scarf, that moves each edge halfway from pivot to pivot.
@@ -18,21 +19,37 @@ TooNarrow is Shown {
   }
 }
 
-pub fn fit(sett: Sett, scarf: Scarf, center: Center = :either) -> Plan {
-  claim if succeeds {
-    result.scarf == scarf
-      and ((center != :last and result.original == sett)
-        or (center != :first and result.original == sett.flipped()))
-  }
+// The plan is for this scarf and this sett, centered on a pivot that the weaver allows.
+spec fn answers(plan: Plan, sett: Sett, scarf: Scarf, center: Center) -> Bool {
+  on_first = center != :last and plan.original.stripes == sett.stripes
+  on_last = center != :first and plan.original.stripes == sett.stripes.reversed()
+  plan.scarf == scarf and (on_first or on_last)
+}
 
+// Returns the plan that looks best.
+pub fn fit(sett: Sett, scarf: Scarf, center: Center = :either) -> Plan {
+  claim if succeeds { answers(result, sett, scarf, center) }
+
+  search(sett, scarf, center, none)
+    else fail TooNarrow { threads_needed: narrowest(sett, scarf, center) }
+}
+
+// Returns the plan that looks best of those that the stock covers, if it finds any.
+pub fn fit_to_stock(sett: Sett, scarf: Scarf, center: Center, supply: Supply) -> Plan? {
+  claim if result is some(plan) { answers(plan, sett, scarf, center) }
+
+  search(sett, scarf, center, supply)
+}
+
+fn search(sett: Sett, scarf: Scarf, center: Center, supply: Supply?) -> Plan? {
   var best: Plan? = none
-  if center != :last { improve(edit best, sett, scarf) }
-  if center != :first { improve(edit best, sett.flipped(), scarf) }
-  best else fail TooNarrow { threads_needed: narrowest(sett, scarf, center) }
+  if center != :last { improve(edit best, sett, scarf, supply) }
+  if center != :first { improve(edit best, sett.flipped(), scarf, supply) }
+  best
 }
 
 // Replaces `best` with any better plan that's centered on the sett's first stripe.
-fn improve(edit best: Plan?, sett: Sett, scarf: Scarf) {
+fn improve(edit best: Plan?, sett: Sett, scarf: Scarf, supply: Supply?) {
   claim best == old best or (best is some(plan) and plan.original == sett and plan.scarf == scarf)
 
   largest = largest_scale(sett, scarf) else return
@@ -40,6 +57,7 @@ fn improve(edit best: Plan?, sett: Sett, scarf: Scarf) {
     scale = largest - largest * step / (3 * steps)
     plan = plan_at(sett, scale, scarf) else panic("a smaller scale never needs more threads")
     if best is some(rival) and not looks.is_better(plan, rival) { continue }
+    if supply is some(known) and not known.covers(plan) { continue }
     best = plan
   }
 }

@@ -61,3 +61,16 @@ test "a scarf is refused only if the thinnest stripes don't fit" (
 
   expect needed <= threads
 }
+
+test "the stock can decide which pivot is in the center" {
+  // The center's yarn has 120 of the 200 ends, and takes 484 yards to the other's 384.
+  (original, scarf) = (parse("K/40 R/40"), Scarf { threads: 200, picks: 1200 })
+  expect fit(original, scarf).reduced == original
+
+  var supply = Supply { density: 20, waste: 24, stock: Map() }
+  supply.stock["K"] = 400
+  expect fit_to_stock(original, scarf, :either, supply)?.reduced == original.flipped()
+
+  supply.stock["R"] = 400
+  expect fit_to_stock(original, scarf, :either, supply) is none
+}

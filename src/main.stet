@@ -105,22 +105,23 @@ fn save_picture(path: Path, chosen: Plan, dyes: Map<Text, Color>, zoom: weave.Zo
   io.save_with(path, add => cloth.draw(zoom, add))
 }
 
-fn check_stock(chosen: Plan, supply: Supply) {
-  needs = yardage.needs(chosen, supply)
-  io.write_stdout("\n" + report.yarn_table(needs, supply))
-  if needs.any(need => need.shortfall() > 0) { fail ShortOfYarn {} }
-}
-
 fn run(options: Options) {
   tartan = sett.parse(options.sett.join(" "))
   dyes = by_yarn("--color", options.color, tartan)
   scarf = requested_scarf(options)
   supply = requested_supply(options, tartan)
 
-  chosen = fit.fit(tartan, scarf, options.center)
+  var chosen = fit.fit(tartan, scarf, options.center), preface = ""
+  if supply is some(known) and not known.covers(chosen) {
+    if fit.fit_to_stock(tartan, scarf, options.center, known) is some(thriftier) {
+      chosen = thriftier
+      preface = report.changed_for_stock
+    }
+  }
+
   if options.out is some(file) { save_picture(file.path(), chosen, dyes, options.zoom) }
-  io.write_stdout(report.describe(chosen))
-  if supply is some(known) { check_stock(chosen, known) }
+  io.write_stdout(preface + report.describe(chosen, supply))
+  if supply is some(known) and not known.covers(chosen) { fail ShortOfYarn {} }
 }
 
 fn main() -> u8 {

@@ -144,3 +144,14 @@ test "stock that can't be checked is refused" with scenarios {
     expect run_command("K4 R6 -t 30 --length 9 --epi 10 --stock K=-1").exit_code == 2
   })
 }
+
+test "a layout that was changed to suit the stock says so" with scenarios {
+  with_tool(() => {
+    thrifty = run_command("K40 R40 --width 10 --length 60 --epi 20 --stock K=400")
+    expect thrifty.exit_code == 0
+    expect thrifty.stdout.starts_with(
+      "{report.changed_for_stock}Sett, from the center out: R/40 K/40\n"
+    )
+    expect thrifty.stdout.ends_with("K       80    600    384    400\n")
+  })
+}

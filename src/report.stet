@@ -6,17 +6,22 @@ import ./plan { Plan }
 import ./scale
 import ./sett { Sett }
 import ./winding { Winding }
-import ./yardage { Need, Supply, take_up_percent }
+import ./yardage { Supply, needs, take_up_percent }
 
 const line_width = 72.0
 
-pub fn describe(plan: Plan) -> Text {
+pub const changed_for_stock =
+  "The best-looking layout needs more yarn than you have, so here is one that doesn't.\n\n"
+
+// The yarn is listed only if there's a supply to work it out from.
+pub fn describe(plan: Plan, supply: Supply?) -> Text {
   var sections: List<Text> = [
     stripe_table(plan),
     layout(plan),
     winding_list(plan.reduced, plan.warp),
   ]
   if plan.scarf.picks is some(picks) { sections.push(weft_order(plan, picks)) }
+  if supply is some(known) { sections.push(yarn_table(plan, known)) }
   sections.join("\n")
 }
 
@@ -90,9 +95,9 @@ fn weft_order(plan: Plan, picks: Int) -> Text {
   "Weft: {picks} picks, from top to bottom\n" + lines.join("\n") + "\n"
 }
 
-pub fn yarn_table(needs: [Need], supply: Supply) -> Text {
+fn yarn_table(plan: Plan, supply: Supply) -> Text {
   var rows: List<List<Text>> = [["Yarn", "Ends", "Picks", "Yards", "Stock"]]
-  for need in needs {
+  for need in needs(plan, supply) {
     stock = if need.in_stock is some(yards) { "{yards}" } else { "?" }
     note = if need.shortfall() > 0 { "short by {need.shortfall()}" } else { "" }
     rows.push([need.yarn, "{need.ends}", "{need.picks}", "{need.yards}", stock, note])

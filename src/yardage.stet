@@ -64,6 +64,21 @@ pub fn needs(plan: Plan, supply: Supply) -> List<Need> {
   })
 }
 
+pub fn Supply.covers(self, plan: Plan) -> Bool {
+  // If it says so, there's enough of every yarn in the sett whose stock is known.
+  claim if result {
+    every stripe in plan.reduced.stripes {
+      if @stock.get(stripe.yarn) is some(yards) {
+        ends = threads_of(stripe.yarn, plan.warp, plan.reduced)
+        picks = threads_of(stripe.yarn, plan.weft, plan.reduced)
+        is_enough(yards, ends, picks, plan, self)
+      }
+    }
+  }
+
+  needs(plan, self).all(need => need.shortfall() == 0)
+}
+
 fn threads_by_yarn(winding: Winding, sett: Sett) -> Map<Text, Int> {
   claim every yarn: Text { (result.get(yarn) else 0) == threads_of(yarn, winding, sett) }
 
