@@ -1,5 +1,6 @@
 // These tests run the real main on a simulated machine.
 import server/scenarios { CommandResult, read_file_bytes, run_command }
+import ./samples { SmallCounts }
 
 fn with_tool(scene: fn()) { scenarios.run(main, autostart: false, scene) }
 
@@ -153,5 +154,45 @@ test "a layout that was changed to suit the stock says so" with scenarios {
       "{report.changed_for_stock}Sett, from the center out: R/40 K/40\n"
     )
     expect thrifty.stdout.ends_with("K       80    600    384    400\n")
+  })
+}
+
+type ExtraThreads = Int where 0 <= it <= 300
+
+// Returns the yarn and the count on each line of the printed winding list.
+fn printed_warp(stdout: Str) -> List<(Text, Int)> {
+  (_, some(rest)) = stdout.cut_text("from left to right\n") else panic("there's no winding list")
+  var runs = List<(Text, Int)>()
+  for line in rest.lines()[1..] {
+    [yarn, count, ..] = line.words().list() else panic("a line is too short")
+    runs.push((yarn, count.to_int() else panic("a count isn't a number")))
+  }
+
+  runs
+}
+
+// The claims stop at the Plan, so this checks the spec's rules again on what the weaver reads.
+// Each stripe has a yarn of its own, which says where it went.
+test "the printed list keeps the spec's rules" (counts: SmallCounts, extra: ExtraThreads)
+    with scenarios {
+  yarns = List.filled_by(counts.size, at => "Z".repeat(at / 26) + "{Char(u8('A' + at % 26))}")
+  words = List.filled_by(counts.size, at => "{yarns[at]}{counts[at]}")
+  threads = 4 * counts.size + extra
+  with_tool(() => {
+    runs = printed_warp(run_command("{words.join(" ")} -t {threads}").stdout)
+    expect runs.sum(run => run.1) == threads
+    for at in 1..runs.size { expect runs[at].0 != runs[at - 1].0 }
+
+    var widths = List<Int>()
+    for yarn in yarns {
+      widths.push(runs.filter(run => run.0 == yarn).map(run => run.1).max() else 0)
+    }
+
+    for a in 0..counts.size {
+      expect min(counts[a], 2) <= widths[a] <= counts[a]
+      for b in 0..counts.size {
+        if counts[a] > counts[b] { expect widths[a] >= widths[b] }
+      }
+    }
   })
 }

@@ -1,6 +1,28 @@
 #!/bin/sh
-# Runs the built program, $PROGRAM, in an empty folder.
+# Runs the built program, $PROGRAM, in an empty folder: on a real scarf, and on the largest one.
 set -eu
 
-"$PROGRAM" K/4 R24 K24 Y/4 --threads 200 | grep -q 'Warp: 200 threads'
+# Adds up the Wind column of the plan in the file named.
+wound() {
+  awk '/^Warp:/ { on = 1; getline; next } /^$/ { on = 0 } on { n += $2 } END { print n }' "$1"
+}
+
+"$PROGRAM" R/72 B8 K12 Y2 K4 W4 K4 G16 R8 K4 R4 W/2 --width 8 --length 60 --epi 20 \
+  --stock R=500 --stock G=200 --out scarf.ppm > plan
+test "$(wound plan)" -eq 160
+test "$(head -n 2 scarf.ppm | tr '\n' ' ')" = 'P6 640 4800 '
+test "$(wc -c < scarf.ppm)" -eq $((16 + 640 * 4800 * 3))
+
+# The most threads each way, and a stripe for every thread. The shortage makes it search twice.
+code=0
+"$PROGRAM" K1 R1 --threads 100000 --length 100 --epi 1000 --stock K=1 > plan 2> errors || code=$?
+test "$code" -eq 1
+test "$(wound plan)" -eq 100000
+grep -q 'short by' plan
+
+# The most stripes that can fit, with counts of every size.
+awk 'BEGIN { for (i = 0; i < 50000; i++) print (i % 2 ? "K" : "R") (i * 7919 % 100000 + 1) }' > sett
+"$PROGRAM" $(cat sett) --threads 100000 --thinnest 1 > plan
+test "$(wound plan)" -eq 100000
+
 "$PROGRAM" --help | grep -q usage
