@@ -19,6 +19,14 @@ pub spec fn Winding.follows(self, sett: Sett) -> Bool {
     and (every at in 1..@runs.size - 1 { is_whole(@runs[at], sett, @runs[at].stripe) })
 }
 
+// The pattern turns back at each pivot, and nowhere else.
+pub spec fn Winding.turns_at_pivots(self, sett: Sett) -> Bool {
+  every at in 1..@runs.size - 1 {
+    (@runs[at - 1].stripe == @runs[at + 1].stripe)
+      == (@runs[at].stripe == 0 or @runs[at].stripe == sett.stripes.size - 1)
+  }
+}
+
 // The first pivot has as many threads on its left as on its right, or one fewer, and the same
 // stripes on both sides.
 pub spec fn Winding.is_centered(self) -> Bool {
@@ -52,6 +60,7 @@ pub fn span(sett: Sett) -> Int { sett.repeat() + sett.stripes[sett.stripes.size 
 pub fn wind(sett: Sett, threads: Threads) -> Winding {
   claim result.threads() == threads
   claim result.follows(sett)
+  claim result.turns_at_pivots(sett)
   claim result.is_centered()
   claim if span(sett) <= threads { result.shows_all_of(sett) }
 
@@ -59,7 +68,25 @@ pub fn wind(sett: Sett, threads: Threads) -> Winding {
   sides = threads - middle.threads
   left = fan_out(sett, sides / 2)
   right = fan_out(sett, sides - sides / 2)
-  Winding { runs: left.reversed() + [middle] + right, center: left.size }
+  runs = left.reversed() + [middle] + right
+
+  // A run's stripe depends only on how far it is from the center.
+  prove every at, run in runs {
+    run.stripe == stripe_at(sett.stripes.size, (at - left.size).abs())
+  }
+
+  prove every at in 1..runs.size { (runs[at].stripe - runs[at - 1].stripe).abs() == 1 } by {
+    moves_by_one(sett.stripes.size, min((at - left.size).abs(), (at - 1 - left.size).abs()))
+  }
+
+  prove every at in 1..runs.size - 1 {
+    (runs[at - 1].stripe == runs[at + 1].stripe)
+      == (runs[at].stripe == 0 or runs[at].stripe == sett.stripes.size - 1)
+  } by {
+    turns_back(sett.stripes.size, (at - left.size).abs())
+  }
+
+  Winding { runs, center: left.size }
 }
 
 // Lists one side's runs, from beside the center to the edge.
@@ -106,4 +133,17 @@ fn stripe_at(stripes: Size, steps: Size) -> Size {
   cycle = 2 * (stripes - 1)
   position = steps % cycle
   if position < stripes { position } else { cycle - position }
+}
+
+proof fn moves_by_one(stripes: Size, steps: Size) {
+  require stripes >= 2, steps < 1 << 50
+  claim (stripe_at(stripes, steps + 1) - stripe_at(stripes, steps)).abs() == 1
+}
+
+proof fn turns_back(stripes: Size, steps: Size) {
+  require stripes >= 2, steps < 1 << 50
+  claim if steps > 0 {
+    (stripe_at(stripes, steps - 1) == stripe_at(stripes, steps + 1))
+      == (stripe_at(stripes, steps) == 0 or stripe_at(stripes, steps) == stripes - 1)
+  }
 }
