@@ -16,3 +16,24 @@
 5. The pattern is centered: its two sides match, but for at most one thread at an edge.
 6. The picture is the cloth that I'd weave from that list, over two and under two on a diagonal.
 7. I'm never told that I have enough yarn when the plan needs more.
+
+## Other rules that a user would notice
+- Only mirrored setts are read. They need two stripes or more, and neighbors need different yarns.
+- A yarn's code is one or more letters, in either case. Lengths are in inches and yards only.
+- A count, the width and the length are each at most 100,000 threads.
+- A sett is never enlarged, and a stripe that's already below `--thinnest` is left as it is.
+- A scarf that can't hold every stripe at its thinnest is refused, with the width that would do.
+- The fit tries about 200 scales for each pivot, from the largest that fits down to two thirds of
+  that. It prefers good edges, then the sett unchanged, then true proportions and a large repeat. So
+  a sett that fits may still be reduced, if its edges would be poor.
+- A good edge is in a stripe of at least average width, and keeps a third of it. If that's under
+  four threads, it keeps half. If no plan has good edges, the best one is printed with a remark.
+- Counts may be odd. If the two sides can't be equal, the right one has the extra thread.
+- If the stock doesn't cover the best plan, the best of those plans that it does cover is printed,
+  with a remark. If there's none, the best plan is printed with its shortages.
+- The weft has the warp's sett, centered along the length. Its two ends fall where they may.
+- A width or a length is rounded to the nearest thread. Nothing is added for draw-in, shrinkage in
+  the wash or floating selvedges.
+- `--stock` or `--color` for a yarn that isn't in the sett, or twice for one yarn, is refused.
+- A color's transparency is ignored. At `--zoom 1` the picture has the exact colors, with no shading.
+- The picture is saved whole or not at all, and only to a file. If it can't be, no plan is printed.
