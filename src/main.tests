@@ -1,5 +1,7 @@
 // These tests run the real main on a simulated machine.
 import server/scenarios { CommandResult, read_file_bytes, run_command }
+import ./printout
+import ./requests { Request }
 import ./samples { SmallCounts }
 
 fn with_tool(scene: fn()) { scenarios.run(main, autostart: false, scene) }
@@ -194,5 +196,22 @@ test "the printed list keeps the spec's rules" (counts: SmallCounts, extra: Extr
         if counts[a] > counts[b] { expect widths[a] >= widths[b] }
       }
     }
+  })
+}
+
+test "the printed plan keeps the rules, whatever the options" (request: Request) with scenarios {
+  with_tool(() => {
+    ran = run_command(request.arguments())
+    expect ran.exit_code == 0
+    request.check(printout.read(ran.stdout))
+  })
+}
+
+test "one thread too few is refused, whatever the options" (request: Request) with scenarios {
+  fewest = request.fewest_threads()
+  with_tool(() => {
+    expect run_command(request.arguments_for(fewest - 1))
+      == refusal("keeping every stripe takes at least {fewest} threads")
+    expect run_command(request.arguments_for(fewest)).exit_code == 0
   })
 }

@@ -1,0 +1,72 @@
+// Reads a printed plan back, as the weaver would. It uses none of the program's own code.
+
+// A row of the stripe table.
+pub data Change { yarn: Text, was: Int, now: Int }
+
+// Neighboring threads of one yarn.
+pub data Band { yarn: Text, threads: Int }
+
+// A row of the winding list.
+pub data Step { band: Band, total: Int, note: Text }
+
+pub data Printout {
+  sett: List<Band>,
+  changes: List<Change>,
+  says_sides_match: Bool,
+  ends: Int,  // as the winding list's heading gives them
+  steps: List<Step>,
+  picks: Int?,
+  weft: List<Band>,
+}
+
+pub fn read(stdout: Str) -> Printout {
+  sett = section(stdout, "Sett, from the center out: ") else panic("there's no sett")
+  warp = section(stdout, "Warp: ") else panic("there's no winding list")
+  weft = section(stdout, "Weft: ")
+  Printout {
+    sett: bands(sett[0]),
+    changes: sett[2..sett.size - 1].map(line => change(line)),
+    says_sides_match: stdout.contains("The two sides match exactly."),
+    ends: number(cells(warp[0])[0]),
+    steps: warp[2..].map(line => step(line)),
+    picks: weft.map(lines => number(cells(lines[0])[0])),
+    weft: if weft is some(lines) { bands(lines[1..].join(" ")) } else { [] },
+  }
+}
+
+pub fn Printout.warp(self) -> List<Band> { @steps.map(step => step.band) }
+
+// Returns the yarn of each thread.
+pub fn threads_of(bands: [Band]) -> List<Text> {
+  bands.flat_map(band => List.filled(band.threads, band.yarn))
+}
+
+// Returns the lines from the end of `heading` to the next blank one.
+fn section(stdout: Str, heading: Str) -> List<Text>? {
+  (_, rest) = stdout.cut_text(heading)
+  (body, _) = (try rest).cut_text("\n\n")
+  body.lines().map(line => "{line}")
+}
+
+fn cells(line: Str) -> List<Text> { line.words().map(word => "{word}") }
+
+fn number(cell: Str) -> Int { cell.to_int() else panic("a cell isn't a number") }
+
+// Reads words such as R24 or K/4.
+fn bands(text: Str) -> List<Band> {
+  cells(text.replace("/", "")).map(word => {
+    at = word.bytes.find_where(byte => byte.is_digit()) else panic("a stripe has no count")
+    Band { yarn: word[..at], threads: number(word[at..]) }
+  })
+}
+
+fn change(line: Str) -> Change {
+  row = cells(line)
+  Change { yarn: row[0], was: number(row[1]), now: number(row[2]) }
+}
+
+fn step(line: Str) -> Step {
+  row = cells(line)
+  band = Band { yarn: row[0], threads: number(row[1]) }
+  Step { band, total: number(row[2]), note: row[3..].join(" ") }
+}

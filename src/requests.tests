@@ -1,0 +1,108 @@
+// What a weaver might ask for, and the rules that the printed answer has to keep. The claims stop
+// at the Plan, so these check the rules again on what she reads, without the program's own code.
+import ./printout { Band, Printout, threads_of }
+import ./samples { SmallCount }
+
+type Counts = List<SmallCount> where 2 <= it.size <= 8
+type YarnCount = Int where 2 <= it <= 5
+type Spare = Int where 0 <= it <= 120
+type Repeats = Int where 1 <= it <= 3
+type Thinnest = Int where 1 <= it <= 4
+type Center = either | first | last
+type Length = Int where 1 <= it <= 12
+type Epi = Int where 1 <= it <= 12
+
+pub data Request {
+  counts: Counts,
+  yarn_count: YarnCount = 5,  // the stripes take turns among this many
+  spare: Spare,               // threads beyond the fewest that would do
+  repeats: Repeats = 1,
+  thinnest: Thinnest = 2,
+  center: Center = :either,
+  length: Length? = none,
+  epi: Epi = 10,
+}
+
+const yarns: List<Text> = ["K", "R", "DB", "Y", "G"]
+
+fn Request.stripes(self) -> List<Band> {
+  List.filled_by(@counts.size, at => Band { yarn: yarns[at % @yarn_count], threads: @counts[at] })
+}
+
+// Returns the narrowest scarf that holds the repeats, and the outer pivot whole on both sides.
+pub fn Request.fewest_threads(self) -> Int {
+  thin = @counts.map(count => min(count, @thinnest))
+  (first, last) = (thin[0], thin[thin.size - 1])
+  repeat = first + last + 2 * thin[1..thin.size - 1].sum()
+  outer = match @center {
+    :first => last
+    :last => first
+    :either => min(first, last)
+  }
+
+  max(repeat + outer, @repeats * repeat)
+}
+
+fn Request.threads(self) -> Int { @fewest_threads() + @spare }
+
+fn Request.picks(self) -> Int? { @length.map(inches => inches * @epi) }
+
+pub fn Request.arguments(self) -> Text { @arguments_for(@threads()) }
+
+pub fn Request.arguments_for(self, threads: Int) -> Text {
+  sett = @stripes().map(stripe => "{stripe.yarn}{stripe.threads}").join(" ")
+  layout = "--repeats {@repeats} --thinnest {@thinnest} --center {@center.name}"
+  length = if @length is some(inches) { "--length {inches} --epi {@epi}" } else { "" }
+  "{sett} --threads {threads} {layout} {length}"
+}
+
+pub fn Request.check(self, printed: Printout) {
+  @check_sett(printed)
+  @check_warp(printed)
+
+  expect printed.picks == @picks()
+  if @picks() is some(picks) { check_mirrored(printed.weft, printed.sett, picks) }
+}
+
+fn Request.check_sett(self, printed: Printout) {
+  entered = printed.changes.map(row => Band { yarn: row.yarn, threads: row.was })
+  expect (@center != :last and entered == @stripes())
+    or (@center != :first and entered == @stripes().reversed())
+  expect printed.sett == printed.changes.map(row => Band { yarn: row.yarn, threads: row.now })
+
+  for row in printed.changes {
+    expect min(row.was, @thinnest) <= row.now <= row.was
+    expect printed.changes.all(other => row.was < other.was or row.now >= other.now)
+  }
+}
+
+fn Request.check_warp(self, printed: Printout) {
+  (sett, warp) = (printed.sett, printed.warp())
+  expect printed.ends == @threads()
+  check_mirrored(warp, sett, @threads())
+  expect @repeats * one_repeat(sett).size <= @threads()
+  for at, step in printed.steps {
+    expect step.total == warp[..at + 1].sum(band => band.threads)
+  }
+
+  expect printed.steps.count(step => step.note == "center") == 1
+  center = printed.steps.find_where(step => step.note == "center") else panic("there's one")
+  expect warp[center..].first_items(sett.size) == sett
+  expect warp[..center + 1].reversed().first_items(sett.size) == sett
+
+  (left, right) = (threads_of(warp[..center]).reversed(), threads_of(warp[center + 1..]))
+  expect right.first_items(left.size) == left and right.size - left.size <= 1
+  expect printed.says_sides_match == (left == right)
+}
+
+// The bands have to be the repeat, laid end to end, with its first stripe in the middle.
+fn check_mirrored(bands: [Band], sett: [Band], threads: Int) {
+  ring = one_repeat(sett)
+  left = max(threads - sett[0].threads, 0) / 2
+  expect threads_of(bands) == List.filled_by(threads, at => ring[(at - left).floor_mod(ring.size)])
+  for at in 1..bands.size { expect bands[at].yarn != bands[at - 1].yarn }
+}
+
+fn one_repeat(sett: [Band]) -> List<Text> {
+  threads_of(sett) + threads_of(sett[1..sett.size - 1].reversed())
+}
