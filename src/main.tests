@@ -1,7 +1,7 @@
 // These tests run the real main on a simulated machine.
 import server/scenarios { CommandResult, read_file_bytes, run_command }
 import ./printout
-import ./requests { Request }
+import ./requests { Request, Surpluses, stock_arguments, stock_near }
 import ./samples { SmallCounts }
 
 fn with_tool(scene: fn()) { scenarios.run(main, autostart: false, scene) }
@@ -213,5 +213,25 @@ test "one thread too few is refused, whatever the options" (request: Request) wi
     expect run_command(request.arguments_for(fewest - 1))
       == refusal("keeping every stripe takes at least {fewest} threads")
     expect run_command(request.arguments_for(fewest)).exit_code == 0
+  })
+}
+
+test "what's said of the stock is true of the printed plan" (drawn: Request, surpluses: Surpluses)
+    with scenarios {
+  request = Request { ..drawn, length: drawn.length else 12 }
+  with_tool(() => {
+    best = printout.read(run_command(request.arguments()).stdout)
+    stock = stock_near(best, surpluses)
+    ran = run_command("{request.arguments()} {stock_arguments(stock)}")
+    printed = printout.read(ran.stdout)
+    request.check(printed, stock)
+    expect ran.exit_code == if printed.is_short() { 1 } else { 0 }
+
+    if printed.says_stock_is_enough {
+      expect not printed.is_short()
+      expect best.yarns.any(yarn => stock.get(yarn.name) is some(yards) and yards < yarn.yards)
+    } else {
+      expect printed.steps == best.steps and printed.weft == best.weft
+    }
   })
 }

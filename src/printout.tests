@@ -9,7 +9,11 @@ pub data Band { yarn: Text, threads: Int }
 // A row of the winding list.
 pub data Step { band: Band, total: Int, note: Text }
 
+// A row of the yarn table.
+pub data Yarn { name: Text, ends: Int, picks: Int, yards: Int, stock: Int?, note: Text }
+
 pub data Printout {
+  says_stock_is_enough: Bool,  // it says that the layout was changed to one that the stock covers
   sett: List<Band>,
   changes: List<Change>,
   says_sides_match: Bool,
@@ -17,13 +21,16 @@ pub data Printout {
   steps: List<Step>,
   picks: Int?,
   weft: List<Band>,
+  yarns: List<Yarn>,
 }
 
 pub fn read(stdout: Str) -> Printout {
   sett = section(stdout, "Sett, from the center out: ") else panic("there's no sett")
   warp = section(stdout, "Warp: ") else panic("there's no winding list")
   weft = section(stdout, "Weft: ")
+  yarns = section(stdout, "Yarn, with ")
   Printout {
+    says_stock_is_enough: stdout.contains("so here is one that doesn't"),
     sett: bands(sett[0]),
     changes: sett[2..sett.size - 1].map(line => change(line)),
     says_sides_match: stdout.contains("The two sides match exactly."),
@@ -31,10 +38,15 @@ pub fn read(stdout: Str) -> Printout {
     steps: warp[2..].map(line => step(line)),
     picks: weft.map(lines => number(cells(lines[0])[0])),
     weft: if weft is some(lines) { bands(lines[1..].join(" ")) } else { [] },
+    yarns: if yarns is some(lines) { lines[2..].map(line => yarn(line)) } else { [] },
   }
 }
 
 pub fn Printout.warp(self) -> List<Band> { @steps.map(step => step.band) }
+
+pub fn Printout.is_short(self) -> Bool {
+  @yarns.any(yarn => yarn.stock is some(yards) and yards < yarn.yards)
+}
 
 // Returns the yarn of each thread.
 pub fn threads_of(bands: [Band]) -> List<Text> {
@@ -69,4 +81,16 @@ fn step(line: Str) -> Step {
   row = cells(line)
   band = Band { yarn: row[0], threads: number(row[1]) }
   Step { band, total: number(row[2]), note: row[3..].join(" ") }
+}
+
+fn yarn(line: Str) -> Yarn {
+  row = cells(line)
+  Yarn {
+    name: row[0],
+    ends: number(row[1]),
+    picks: number(row[2]),
+    yards: number(row[3]),
+    stock: if row[4] == "?" { none } else { number(row[4]) },
+    note: row[5..].join(" "),
+  }
 }

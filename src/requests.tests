@@ -11,6 +11,7 @@ type Thinnest = Int where 1 <= it <= 4
 type Center = either | first | last
 type Length = Int where 1 <= it <= 12
 type Epi = Int where 1 <= it <= 12
+type Waste = Int where 0 <= it <= 40
 
 pub data Request {
   counts: Counts,
@@ -21,6 +22,28 @@ pub data Request {
   center: Center = :either,
   length: Length? = none,
   epi: Epi = 10,
+  waste: Waste = 24,
+}
+
+// How many yards more than its need to stock of each yarn. Stock that's near the need is what
+// makes the program change its layout.
+type Surplus = Int where -3 <= it <= 3
+pub type Surpluses = List<Surplus?> where it.size <= 5
+pub type Stock = Map<Text, Int>
+
+pub fn stock_near(printed: Printout, surpluses: Surpluses) -> Stock {
+  var stock = Stock()
+  for at, yarn in printed.yarns {
+    if at < surpluses.size and surpluses[at] is some(yards) {
+      stock[yarn.name] = max(yarn.yards + yards, 0)
+    }
+  }
+
+  stock
+}
+
+pub fn stock_arguments(stock: Stock) -> Text {
+  stock.map((yarn, yards) => "--stock {yarn}={yards}").join(" ")
 }
 
 const yarns: List<Text> = ["K", "R", "DB", "Y", "G"]
@@ -52,16 +75,24 @@ pub fn Request.arguments(self) -> Text { @arguments_for(@threads()) }
 pub fn Request.arguments_for(self, threads: Int) -> Text {
   sett = @stripes().map(stripe => "{stripe.yarn}{stripe.threads}").join(" ")
   layout = "--repeats {@repeats} --thinnest {@thinnest} --center {@center.name}"
-  length = if @length is some(inches) { "--length {inches} --epi {@epi}" } else { "" }
+  length = if @length is some(inches) {
+    "--length {inches} --epi {@epi} --waste {@waste}"
+  } else {
+    ""
+  }
+
   "{sett} --threads {threads} {layout} {length}"
 }
 
-pub fn Request.check(self, printed: Printout) {
+pub fn Request.check(self, printed: Printout, stock: Stock = Map()) {
   @check_sett(printed)
   @check_warp(printed)
 
   expect printed.picks == @picks()
-  if @picks() is some(picks) { check_mirrored(printed.weft, printed.sett, picks) }
+  if @picks() is some(picks) {
+    check_mirrored(printed.weft, printed.sett, picks)
+    @check_yarns(printed, stock)
+  }
 }
 
 fn Request.check_sett(self, printed: Printout) {
@@ -93,6 +124,26 @@ fn Request.check_warp(self, printed: Printout) {
   (left, right) = (threads_of(warp[..center]).reversed(), threads_of(warp[center + 1..]))
   expect right.first_items(left.size) == left and right.size - left.size <= 1
   expect printed.says_sides_match == (left == right)
+}
+
+// Measures the yarn from the printed warp and weft.
+fn Request.check_yarns(self, printed: Printout, stock: Stock) {
+  (warp, weft) = (threads_of(printed.warp()), threads_of(printed.weft))
+  names = Set.of(@stripes().map(stripe => stripe.yarn)).keys()
+  expect printed.yarns.map(yarn => yarn.name).sorted() == names.sorted()
+
+  // Lengths are in tenths of the distance between threads, so 11 for a crossing has its take-up.
+  inch = 10 * @epi
+  (end, pick) = (11 * weft.size + @waste * inch, 11 * warp.size)
+  for yarn in printed.yarns {
+    expect yarn.ends == warp.count(name => name == yarn.name)
+    expect yarn.picks == weft.count(name => name == yarn.name)
+    expect yarn.yards == (yarn.ends * end + yarn.picks * pick).ceil_div(36 * inch)
+    expect yarn.stock == stock.get(yarn.name)
+
+    missing = yarn.yards - (yarn.stock else yarn.yards)
+    expect yarn.note == if missing > 0 { "short by {missing}" } else { "" }
+  }
 }
 
 // The bands have to be the repeat, laid end to end, with its first stripe in the middle.
