@@ -1,6 +1,7 @@
 // These tests run the real main on a simulated machine.
 import server/scenarios { CommandResult, read_file_bytes, run_command }
-import ./printout
+import ./loom
+import ./printout { Printout }
 import ./requests { Request, Surpluses, stock_arguments, stock_near }
 import ./samples { SmallCounts }
 
@@ -82,7 +83,9 @@ test "a picture needs a color for each yarn, and a place to go" with scenarios {
     expect run_command("K4 R6 -t 30 --color R=red --color r=pink")
       == refusal("--color names R twice")
     expect run_command("K4 R6 -t 30 --color R=reddish").exit_code == 2
-    expect run_command("K4 R6 -t 30 -o missing/a.ppm").exit_code == 3
+
+    unsaved = run_command("K4 R6 -t 30 -o missing/a.ppm")
+    expect unsaved.exit_code == 3 and unsaved.stdout == ""
   })
 }
 
@@ -233,5 +236,54 @@ test "what's said of the stock is true of the printed plan" (drawn: Request, sur
     } else {
       expect printed.steps == best.steps and printed.weft == best.weft
     }
+  })
+}
+
+type SmallZoom = Int where 1 <= it <= 3
+
+// Runs the command with a picture, checks it against the plan that's printed, and returns that.
+fn drawn_plan(arguments: Str, zoom: SmallZoom) -> Printout {
+  plain = run_command(arguments)
+  printed = printout.read(plain.stdout)
+  expect run_command("{arguments} -o a.ppm --zoom {zoom} {loom.dye_arguments(printed)}") == plain
+  loom.check_picture(read_file_bytes("a.ppm") else panic("there's no picture"), printed, zoom)
+  printed
+}
+
+test "the picture is the cloth that the printed plan weaves" (
+  request: Request,
+  surpluses: Surpluses,
+  zoom: SmallZoom,
+) with scenarios {
+  with_tool(() => {
+    stock = stock_near(printout.read(run_command(request.arguments()).stdout), surpluses)
+    _ = drawn_plan("{request.arguments()} {stock_arguments(stock)}", zoom)
+  })
+}
+
+test "the picture follows a sett that's reduced and centered on its last pivot" with scenarios {
+  with_tool(() => {
+    printed = drawn_plan("K4 R48 DB30 Y2 -t 61 --center last --length 9 --epi 10", each(1, 2))
+    expect printed.changes[0].yarn == "Y" and printed.changes.any(row => row.now < row.was)
+    expect printed.picks == 90
+  })
+}
+
+test "the picture follows a layout that was changed to suit the stock" with scenarios {
+  with_tool(() => {
+    scarf = "K8 R8 -t 40 --length 6 --epi 10"
+    best = drawn_plan(scarf, 1)
+    thrifty = drawn_plan("{scarf} --stock K=20", each(1, 2))
+    expect thrifty.says_stock_is_enough and thrifty.warp() != best.warp()
+
+    short = drawn_plan("{scarf} --stock K=1", 1)
+    expect short.is_short() and short.warp() == best.warp()
+  })
+}
+
+test "a picture is saved whole or not at all" with scenarios {
+  with_tool(() => {
+    expect run_command("K4 R6 -t 20 -o a.ppm").exit_code == 0
+    scenarios.check_all_or_nothing("K4 R6 -t 30 -o a.ppm")
   })
 }
