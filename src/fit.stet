@@ -37,6 +37,7 @@ pub fn fit(sett: Sett, scarf: Scarf, center: Center = :either) -> Plan {
 // Returns the plan that looks best of those that the stock covers, if it finds any.
 pub fn fit_to_stock(sett: Sett, scarf: Scarf, center: Center, supply: Supply) -> Plan? {
   claim if result is some(plan) { answers(plan, sett, scarf, center) }
+  claim if result is some(plan) { supply.is_enough_for(plan) }
 
   search(sett, scarf, center, supply)
 }
@@ -51,6 +52,9 @@ fn search(sett: Sett, scarf: Scarf, center: Center, supply: Supply?) -> Plan? {
 // Replaces `best` with any better plan that's centered on the sett's first stripe.
 fn improve(edit best: Plan?, sett: Sett, scarf: Scarf, supply: Supply?) {
   claim best == old best or (best is some(plan) and plan.original == sett and plan.scarf == scarf)
+  claim if supply is some(known) {
+    best == old best or (best is some(plan) and known.is_enough_for(plan))
+  }
 
   largest = largest_scale(sett, scarf) else return
   for step in 0..=steps {

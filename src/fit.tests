@@ -1,5 +1,6 @@
 import ./samples { SmallCounts, sett_of }
 import ./sett { parse }
+import ./yardage
 
 type Width = Int where 1 <= it <= 400
 type Few = Int where 1 <= it <= 3
@@ -73,4 +74,37 @@ test "the stock can decide which pivot is in the center" {
 
   supply.stock["R"] = 400
   expect fit_to_stock(original, scarf, :either, supply) is none
+}
+
+type Step = Int where 0 <= it <= 200
+
+// Returns the largest scale at which there's a plan, a binary digit at a time.
+fn top_scale(sett: Sett, scarf: Scarf) -> Scale {
+  var top: Scale = 0
+  for bit in reverse 0..20 {
+    if Scale.of(top + (1 << bit)) is some(scale) and plan_at(sett, scale, scarf) is not none {
+      top = scale
+    }
+  }
+
+  top
+}
+
+test "a stock that's just enough for one of the layouts finds it, or a better one" (
+  counts: SmallCounts,
+  threads: Width,
+  picks: Width,
+  step: Step,
+  is_on_last: Bool,
+) {
+  (original, scarf) = (sett_of(counts), Scarf { threads, picks })
+  centered = if is_on_last { original.flipped() } else { original }
+  top = top_scale(centered, scarf)
+  layout = plan_at(centered, top - top * step / 600, scarf) else return
+
+  var supply = Supply { density: 1, waste: 24, stock: Map() }
+  for need in yardage.needs(layout, supply) { supply.stock[need.yarn] = need.yards }
+  expect fit_to_stock(original, scarf, :either, supply) is some(found)
+    and supply.covers(found)
+    and not looks.is_better(layout, found)
 }

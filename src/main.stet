@@ -106,21 +106,30 @@ fn save_picture(path: Path, chosen: Plan, dyes: Map<Text, Color>, zoom: weave.Zo
 }
 
 fn run(options: Options) {
+  // It ends well only if the stock covers the plan that it printed, and reports no false shortage.
+  claim if succeeds { report.describe called }
+  claim every report.describe(printed, given, _) returned _ {
+    if given is some(known) {
+      (if succeeds { known.is_enough_for(printed) })
+        and (if fails ShortOfYarn(_) { not known.is_enough_for(printed) })
+    }
+  }
+
   tartan = sett.parse(options.sett.join(" "))
   dyes = by_yarn("--color", options.color, tartan)
   scarf = requested_scarf(options)
   supply = requested_supply(options, tartan)
 
-  var chosen = fit.fit(tartan, scarf, options.center), preface = ""
+  var chosen = fit.fit(tartan, scarf, options.center), is_changed_for_stock = false
   if supply is some(known) and not known.covers(chosen) {
     if fit.fit_to_stock(tartan, scarf, options.center, known) is some(thriftier) {
       chosen = thriftier
-      preface = report.changed_for_stock
+      is_changed_for_stock = true
     }
   }
 
   if options.out is some(file) { save_picture(file.path(), chosen, dyes, options.zoom) }
-  io.write_stdout(preface + report.describe(chosen, supply))
+  io.write_stdout(report.describe(chosen, supply, is_changed_for_stock))
   if supply is some(known) and not known.covers(chosen) { fail ShortOfYarn {} }
 }
 

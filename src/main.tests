@@ -156,7 +156,8 @@ test "a layout that was changed to suit the stock says so" with scenarios {
     thrifty = run_command("K40 R40 --width 10 --length 60 --epi 20 --stock K=400")
     expect thrifty.exit_code == 0
     expect thrifty.stdout.starts_with(
-      "{report.changed_for_stock}Sett, from the center out: R/40 K/40\n"
+      "The best-looking layout needs more yarn than you have, so here is one that doesn't.\n\n"
+        + "Sett, from the center out: R/40 K/40\n"
     )
     expect thrifty.stdout.ends_with("K       80    600    384    400\n")
   })

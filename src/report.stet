@@ -10,11 +10,13 @@ import ./yardage { Supply, needs, take_up_percent }
 
 const line_width = 72.0
 
-pub const changed_for_stock =
-  "The best-looking layout needs more yarn than you have, so here is one that doesn't.\n\n"
+const changed_for_stock =
+  "The best-looking layout needs more yarn than you have, so here is one that doesn't.\n"
 
 // The yarn is listed only if there's a supply to work it out from.
-pub fn describe(plan: Plan, supply: Supply?) -> Text {
+pub fn describe(plan: Plan, supply: Supply?, is_changed_for_stock: Bool) -> Text {
+  proved require if is_changed_for_stock { supply is some(known) and known.is_enough_for(plan) }
+
   var sections: List<Text> = [
     stripe_table(plan),
     layout(plan),
@@ -22,6 +24,7 @@ pub fn describe(plan: Plan, supply: Supply?) -> Text {
   ]
   if plan.scarf.picks is some(picks) { sections.push(weft_order(plan, picks)) }
   if supply is some(known) { sections.push(yarn_table(plan, known)) }
+  if is_changed_for_stock { sections.insert(0, changed_for_stock) }
   sections.join("\n")
 }
 

@@ -37,10 +37,25 @@ spec fn is_enough(yards: Int, ends: Int, picks: Int, plan: Plan, supply: Supply)
   yards * 36 * 100 * supply.density.units >= ends * end + picks * pick
 }
 
+// There's enough of every yarn in the sett whose stock is known.
+pub spec fn Supply.is_enough_for(self, plan: Plan) -> Bool {
+  every stripe in plan.reduced.stripes {
+    if @stock.get(stripe.yarn) is some(yards) {
+      ends = threads_of(stripe.yarn, plan.warp, plan.reduced)
+      picks = threads_of(stripe.yarn, plan.weft, plan.reduced)
+      is_enough(yards, ends, picks, plan, self)
+    }
+  }
+}
+
 // Returns a Need for each yarn, in the sett's order.
 pub fn needs(plan: Plan, supply: Supply) -> List<Need> {
   claim every stripe in plan.reduced.stripes {
     any need in result { need.yarn == stripe.yarn }
+  }
+
+  claim every need in result {
+    any stripe in plan.reduced.stripes { need.yarn == stripe.yarn }
   }
 
   claim every need in result {
@@ -65,16 +80,7 @@ pub fn needs(plan: Plan, supply: Supply) -> List<Need> {
 }
 
 pub fn Supply.covers(self, plan: Plan) -> Bool {
-  // If it says so, there's enough of every yarn in the sett whose stock is known.
-  claim if result {
-    every stripe in plan.reduced.stripes {
-      if @stock.get(stripe.yarn) is some(yards) {
-        ends = threads_of(stripe.yarn, plan.warp, plan.reduced)
-        picks = threads_of(stripe.yarn, plan.weft, plan.reduced)
-        is_enough(yards, ends, picks, plan, self)
-      }
-    }
-  }
+  claim result == @is_enough_for(plan)
 
   needs(plan, self).all(need => need.shortfall() == 0)
 }
