@@ -1,6 +1,6 @@
 // Fits a sett to a scarf, by trying each pivot in the center at a range of scales.
 import ./looks
-import ./plan { Plan, Scarf, plan_at, threads_needed }
+import ./plan { Plan, Scarf, fits, plan_at, room_for, smaller_takes_less_room, threads_needed }
 import ./scale { Scale, full_size, reduce }
 import ./sett { Sett }
 import ./yardage { Supply }
@@ -26,9 +26,24 @@ spec fn answers(plan: Plan, sett: Sett, scarf: Scarf, center: Center) -> Bool {
   plan.scarf == scarf and (on_first or on_last)
 }
 
+// The plan's scale is at least two thirds of any that would fit with the same pivot in the center.
+spec fn is_near_largest(plan: Plan) -> Bool {
+  every scale: Scale {
+    if fits(plan.original, scale, plan.scarf) { 3 * plan.scale >= 2 * scale }
+  }
+}
+
 // Returns the plan that looks best.
 pub fn fit(sett: Sett, scarf: Scarf, center: Center = :either) -> Plan {
-  claim if succeeds { answers(result, sett, scarf, center) }
+  claim if succeeds {
+    answers(result, sett, scarf, center) and is_near_largest(result)
+  }
+
+  // A scarf is refused just if the thinnest stripes don't fit, and then with the width they take.
+  claim succeeds
+    == ((center != :last and fits(sett, 0, scarf))
+      or (center != :first and fits(sett.flipped(), 0, scarf)))
+  claim if fails TooNarrow(reason) { reason.threads_needed == narrowest(sett, scarf, center) }
 
   search(sett, scarf, center, none)
     else fail TooNarrow { threads_needed: narrowest(sett, scarf, center) }
@@ -36,7 +51,7 @@ pub fn fit(sett: Sett, scarf: Scarf, center: Center = :either) -> Plan {
 
 // Returns the plan that looks best of those that the stock covers, if it finds any.
 pub fn fit_to_stock(sett: Sett, scarf: Scarf, center: Center, supply: Supply) -> Plan? {
-  claim if result is some(plan) { answers(plan, sett, scarf, center) }
+  claim if result is some(plan) { answers(plan, sett, scarf, center) and is_near_largest(plan) }
   claim if result is some(plan) { supply.is_enough_for(plan) }
 
   search(sett, scarf, center, supply)
@@ -52,6 +67,11 @@ fn search(sett: Sett, scarf: Scarf, center: Center, supply: Supply?) -> Plan? {
 // Replaces `best` with any better plan that's centered on the sett's first stripe.
 fn improve(edit best: Plan?, sett: Sett, scarf: Scarf, supply: Supply?) {
   claim best == old best or (best is some(plan) and plan.original == sett and plan.scarf == scarf)
+  claim best == old best or (best is some(plan) and is_near_largest(plan))
+  claim if supply is none {
+    (best is none) == (old best is none and not fits(sett, 0, scarf))
+  }
+
   claim if supply is some(known) {
     best == old best or (best is some(plan) and known.is_enough_for(plan))
   }
@@ -59,6 +79,7 @@ fn improve(edit best: Plan?, sett: Sett, scarf: Scarf, supply: Supply?) {
   largest = largest_scale(sett, scarf) else return
   for step in 0..=steps {
     scale = largest - largest * step / (3 * steps)
+    prove fits(sett, scale, scarf)  // So the panic below can't happen.
     plan = plan_at(sett, scale, scarf) else panic("a smaller scale never needs more threads")
     if best is some(rival) and not looks.is_better(plan, rival) { continue }
     if supply is some(known) and not known.covers(plan) { continue }
@@ -67,6 +88,11 @@ fn improve(edit best: Plan?, sett: Sett, scarf: Scarf, supply: Supply?) {
 }
 
 fn narrowest(sett: Sett, scarf: Scarf, center: Center) -> Int {
+  claim center == :last or result <= room_for(sett, 0, scarf)
+  claim center == :first or result <= room_for(sett.flipped(), 0, scarf)
+  claim (center != :last and result == room_for(sett, 0, scarf))
+    or (center != :first and result == room_for(sett.flipped(), 0, scarf))
+
   on_first = threads_at(sett, 0, scarf)
   on_last = threads_at(sett.flipped(), 0, scarf)
   match center {
@@ -78,10 +104,18 @@ fn narrowest(sett: Sett, scarf: Scarf, center: Center) -> Int {
 
 // Returns none if the sett doesn't fit even with every stripe at its thinnest.
 fn largest_scale(sett: Sett, scarf: Scarf) -> Scale? {
+  claim (result is not none) == fits(sett, 0, scarf)
+  claim if result is some(largest) {
+    every scale: Scale { fits(sett, scale, scarf) == (scale <= largest) }
+  }
+
   if threads_at(sett, 0, scarf) > scarf.threads { return none }
 
   var fitting: Scale = 0, too_large = full_size + 1
   while too_large - fitting > 1 {
+    invariant fits(sett, fitting, scarf) and fitting < too_large <= full_size + 1
+    invariant too_large > full_size or not fits(sett, too_large, scarf)
+
     middle = (fitting + too_large) / 2
     if threads_at(sett, middle, scarf) <= scarf.threads {
       fitting = middle
@@ -90,9 +124,19 @@ fn largest_scale(sett: Sett, scarf: Scarf) -> Scale? {
     }
   }
 
+  prove every scale: Scale { fits(sett, scale, scarf) == (scale <= fitting) } by {
+    if scale <= fitting {
+      smaller_takes_less_room(sett, scale, fitting, scarf)
+    } else {
+      smaller_takes_less_room(sett, too_large, scale, scarf)
+    }
+  }
+
   fitting
 }
 
 fn threads_at(sett: Sett, scale: Scale, scarf: Scarf) -> Int {
+  claim result == room_for(sett, scale, scarf)
+
   threads_needed(reduce(sett, scale, scarf.thinnest), scarf)
 }

@@ -108,3 +108,30 @@ test "a stock that's just enough for one of the layouts finds it, or a better on
     and supply.covers(found)
     and not looks.is_better(layout, found)
 }
+
+// The claims would allow two thirds of the largest scale every time, so this asks for a reason.
+test "a larger layout is passed over only for something that's gained" (
+  counts: SmallCounts,
+  threads: Width,
+  repeats: Few,
+  thinnest: Few,
+  step: Step,
+  is_on_last: Bool,
+) {
+  (original, scarf) = (sett_of(counts), Scarf { threads, repeats, thinnest })
+  centered = if is_on_last { original.flipped() } else { original }
+  top = top_scale(centered, scarf)
+  layout = plan_at(centered, top - top * each(0, step) / 600, scarf) else return
+  chosen = fit(original, scarf)
+
+  expect Int(looks.worse_edge(chosen)) <= Int(looks.worse_edge(layout))
+  if looks.worse_edge(chosen) != looks.worse_edge(layout) { return }
+  if layout.reduced == layout.original { expect chosen.reduced == chosen.original }
+
+  // Each 1% of truer proportions is worth 4% of the repeat, and so is having equal sides.
+  lost = 1.0 - F64(chosen.reduced.repeat()) / F64(layout.reduced.repeat())
+  gained = looks.distortion(layout)
+    - looks.distortion(chosen)
+    + if looks.has_odd_thread(layout) { 0.01 } else { 0.0 }
+  if lost > 0.0 { expect lost <= 4.0 * gained }
+}

@@ -1,6 +1,6 @@
 // A plan is one way to weave a sett at a given width. Only this module can make one, and every
 // plan keeps the rules, so the search in fit.stet is free to prefer any of them.
-import ./scale { Scale, is_in_proportion, is_reduction, reduce }
+import ./scale { Scale, is_in_proportion, is_reduction, reduce, share }
 import ./sett { Sett, Threads }
 import ./winding { Winding, span, wind }
 
@@ -30,13 +30,34 @@ pub type Plan {
   claim @warp.turns_at_pivots(@reduced) and @weft.turns_at_pivots(@reduced)
   claim @scarf.repeats * @reduced.repeat() <= @scarf.threads
 
+// The threads that a sett takes at this scale, with its first pivot in the center: enough for
+// every other stripe to be on both sides of that, and enough for the repeats.
+pub spec fn room_for(sett: Sett, scale: Int, scarf: Scarf) -> Int {
+  center = share(sett.stripes[0], scale, scarf.thinnest)
+  outer = share(sett.stripes[sett.stripes.size - 1], scale, scarf.thinnest)
+  side = sett.stripes.sum(stripe => share(stripe, scale, scarf.thinnest)) - center
+  max(center + 2 * side, scarf.repeats * (center + 2 * side - outer))
+}
+
+pub spec fn fits(sett: Sett, scale: Int, scarf: Scarf) -> Bool {
+  room_for(sett, scale, scarf) <= scarf.threads
+}
+
+pub proof fn smaller_takes_less_room(sett: Sett, smaller: Scale, larger: Scale, scarf: Scarf) {
+  require smaller <= larger
+  claim room_for(sett, smaller, scarf) <= room_for(sett, larger, scarf)
+}
+
 pub fn threads_needed(reduced: Sett, scarf: Scarf) -> Int {
   max(span(reduced), scarf.repeats * reduced.repeat())
 }
 
 // Returns none if the sett is too large at this scale.
 pub fn plan_at(original: Sett, scale: Scale, scarf: Scarf) -> Plan? {
-  claim if result is some(plan) { plan.original == original and plan.scarf == scarf }
+  claim (result is not none) == fits(original, scale, scarf)
+  claim if result is some(plan) {
+    plan.original == original and plan.scale == scale and plan.scarf == scarf
+  }
 
   reduced = reduce(original, scale, scarf.thinnest)
   if threads_needed(reduced, scarf) > scarf.threads { return none }

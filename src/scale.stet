@@ -42,9 +42,18 @@ spec fn is_fair_share(before: Threads, after: Threads, scale: Scale, thinnest: T
   after >= floor and -full_size <= 2 * excess and (2 * excess <= full_size or after == floor)
 }
 
+// A stripe's exact share with halves rounded up, or else the least that it may have.
+pub spec fn share(stripe: Stripe, scale: Int, thinnest: Int) -> Int {
+  max((2 * stripe.threads * scale + full_size) / (2 * full_size), min(stripe.threads, thinnest))
+}
+
 pub fn reduce(sett: Sett, scale: Scale, thinnest: Threads) -> Sett {
   claim is_reduction(sett, result)
   claim is_in_proportion(sett, result, scale, thinnest)
+  claim every at, stripe in sett.stripes {
+    result.stripes[at].threads == share(stripe, scale, thinnest)
+  }
+
   claim if scale == full_size { result == sett }
 
   Sett {
