@@ -96,6 +96,15 @@ fn by_yarn<T: Copy>(option: Literal, pairs: [(Text, T)], tartan: Sett) -> Map<Te
 }
 
 fn save_picture(path: Path, chosen: Plan, dyes: Map<Text, Color>, zoom: weave.Zoom) {
+  claim before weave.Cloth.draw(cloth, _, _) {
+    any palette.stripe_colors(stripes, given) returned found {
+      stripes == chosen.reduced
+        and given == dyes
+        and weave.is_wound(cloth.warp, chosen.warp, found)
+        and weave.is_wound(cloth.weft, chosen.weft, found)
+    }
+  }
+
   stripe_colors = palette.stripe_colors(chosen.reduced, dyes)
   cloth = weave.Cloth {
     warp: weave.thread_colors(chosen.warp, stripe_colors),
@@ -106,6 +115,13 @@ fn save_picture(path: Path, chosen: Plan, dyes: Map<Text, Color>, zoom: weave.Zo
 }
 
 fn run(options: Options) {
+  // The plan that's printed is the one that was drawn, and it's printed only once that's saved.
+  claim before report.describe(printed, _, _) {
+    options.out is none or (last save_picture(_, drawn, _, _) returned _ and drawn == printed)
+  }
+
+  claim save_picture.calls.size <= 1 and report.describe.calls.size <= 1
+
   // It ends well only if the stock covers the plan that it printed, and reports no false shortage.
   claim if succeeds { report.describe called }
   claim every report.describe(printed, given, _) returned _ {

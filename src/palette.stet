@@ -39,14 +39,27 @@ table standard_color(yarn: Str) -> u32? {
   else => none
 }
 
+spec fn is_color_of(color: Color, yarn: Str, chosen: Map<Text, Color>) -> Bool {
+  if chosen.get(yarn) is some(own) { return color == own }
+  standard_color(yarn) is some(rgb)
+    and Int(color.red()) * 0x10000 + Int(color.green()) * 0x100 + Int(color.blue()) == rgb
+}
+
 // Returns a color for each stripe. `chosen` has the weaver's own, which replace the standard ones.
 pub fn stripe_colors(sett: Sett, chosen: Map<Text, Color>) -> List<Color> {
+  claim if succeeds {
+    result.size == sett.stripes.size
+      and every at, stripe in sett.stripes { is_color_of(result[at], stripe.yarn, chosen) }
+  }
+
   var found = List<Color>()
   for stripe in sett.stripes { found.push(color_of(stripe.yarn, chosen)) }
   found
 }
 
 fn color_of(yarn: Str, chosen: Map<Text, Color>) -> Color {
+  claim if succeeds { is_color_of(result, yarn, chosen) }
+
   if chosen.get(yarn) is some(color) { return color }
   rgb = standard_color(yarn) else fail NoColor { yarn }
   colors.rgb(u8.wrap(rgb >> 16), u8.wrap(rgb >> 8), u8.wrap(rgb))

@@ -8,7 +8,20 @@ pub type Zoom = Int where 1 <= it <= 32
 // A color for each warp thread from the left, and for each weft thread from the top.
 pub data Cloth { warp: List<Color>, weft: List<Color> }
 
+// There's a color for each thread of the winding, in its order, and it's that of the thread's
+// stripe.
+pub spec fn is_wound(threads: [Color], winding: Winding, stripe_colors: [Color]) -> Bool {
+  threads.size == winding.threads() and every at, run in winding.runs {
+    first = winding.runs[..at].sum(before => before.threads)
+    every thread in first..first + run.threads {
+      threads.get(thread) is some(color) and stripe_colors.get(run.stripe) == color
+    }
+  }
+}
+
 pub fn thread_colors(winding: Winding, stripe_colors: [Color]) -> List<Color> {
+  claim is_wound(result, winding, stripe_colors)
+
   var threads = List<Color>()
   for run in winding.runs { threads.grow_by(run.threads, stripe_colors[run.stripe]) }
   threads
