@@ -43,26 +43,58 @@ pub proof fn is_a_twill(column: Size, row: Size) {
 
 // Passes the picture to `add` a line at a time, so a long scarf takes little memory.
 pub fn Cloth.draw<E>(self, zoom: Zoom, add: fn([u8]) fails E) {
+  // The lines are drawn from the top, `zoom` of them for each weft thread, and none is left out.
+  claim before Cloth.draw_line(_, row, y, _, _, _) {
+    y < zoom and row * zoom + y == Cloth.draw_line.calls.size
+  }
+
+  claim if succeeds { Cloth.draw_line.calls.size == @weft.size * zoom }
+
   add("P6\n{@warp.size * zoom} {@weft.size * zoom}\n255\n")
 
   light = lighting(zoom)
   var line = List<u8>()
-  for row, weft_color in @weft {
+  for row in 0..@weft.size {
     for y in 0..zoom {
-      line.clear()
-      for column, warp_color in @warp {
-        color = if is_warp_on_top(column, row) { warp_color } else { weft_color }
-        start = (phase(column, row) * zoom + y) * zoom
-        for brightness in light[start..start + zoom] {
-          line.extend([
-            lit(color.red(), brightness),
-            lit(color.green(), brightness),
-            lit(color.blue(), brightness),
-          ])
-        }
-      }
-
+      @draw_line(row, y, zoom, light, edit line)
       add(line)
+    }
+  }
+}
+
+// The color that shows where two threads cross.
+spec fn Cloth.color_at(self, column: Size, row: Size) -> Color {
+  if is_warp_on_top(column, row) { @warp[column] } else { @weft[row] }
+}
+
+spec fn is_shade_of(line: [u8], pixel: Int, color: Color, brightness: F64) -> Bool {
+  line[3 * pixel] == lit(color.red(), brightness)
+    and line[3 * pixel + 1] == lit(color.green(), brightness)
+    and line[3 * pixel + 2] == lit(color.blue(), brightness)
+}
+
+// Replaces `line` with the pixels that are `y` down from the top of one weft thread.
+fn Cloth.draw_line(self, row: Size, y: Size, zoom: Zoom, light: [F64], edit line: List<u8>) {
+  require row < @weft.size, y < zoom, light.size == 4 * zoom * zoom
+  claim line.size == 3 * zoom * @warp.size
+  claim every column in 0..@warp.size {
+    every x in 0..zoom {
+      brightness = light[(phase(column, row) * zoom + y) * zoom + x]
+      is_shade_of(line, column * zoom + x, @color_at(column, row), brightness)
+    }
+  }
+
+  line.clear()
+  weft_color = @weft[row]
+  for column, warp_color in @warp {
+    color = if is_warp_on_top(column, row) { warp_color } else { weft_color }
+    start = (phase(column, row) * zoom + y) * zoom
+    for brightness in light[start..start + zoom] {
+      line.extend([
+        lit(color.red(), brightness),
+        lit(color.green(), brightness),
+        lit(color.blue(), brightness),
+      ])
     }
   }
 }

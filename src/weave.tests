@@ -41,3 +41,11 @@ test "the weave shows even in solid black" {
   bytes = picture(Cloth { warp: List.filled(4, black()), weft: List.filled(4, black()) }, 4)
   expect bytes.last_items(3 * 16 * 16).any(channel => channel > 0)
 }
+
+test "no color is changed at one pixel a thread, or shaded by more than a third of the range" {
+  channel = u8(each(0..256))
+  expect lighting(1).all(brightness => lit(channel, brightness) == channel)
+  for brightness in lighting(each(2, 4, 32)) {
+    expect (Int(lit(channel, brightness)) - channel).abs() <= 255 / 3
+  }
+}
