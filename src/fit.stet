@@ -20,14 +20,14 @@ TooNarrow is Shown {
 }
 
 // The plan is for this scarf and this sett, centered on a pivot that the weaver allows.
-spec fn answers(plan: Plan, sett: Sett, scarf: Scarf, center: Center) -> Bool {
+pub spec fn answers(plan: Plan, sett: Sett, scarf: Scarf, center: Center) -> Bool {
   on_first = center != :last and plan.original.stripes == sett.stripes
   on_last = center != :first and plan.original.stripes == sett.stripes.reversed()
   plan.scarf == scarf and (on_first or on_last)
 }
 
 // The plan's scale is at least two thirds of any that would fit with the same pivot in the center.
-spec fn is_near_largest(plan: Plan) -> Bool {
+pub spec fn is_near_largest(plan: Plan) -> Bool {
   every scale: Scale {
     if fits(plan.original, scale, plan.scarf) { 3 * plan.scale >= 2 * scale }
   }

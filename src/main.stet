@@ -114,7 +114,31 @@ fn save_picture(path: Path, chosen: Plan, dyes: Map<Text, Color>, zoom: weave.Zo
   io.save_with(path, add => cloth.draw(zoom, add))
 }
 
+// The scarf has the size and the limits that the options give.
+spec fn is_requested(scarf: Scarf, options: Options) -> Bool {
+  (if options.threads is some(count) { scarf.threads == count })
+    and (if options.width is some(width) { is_measured(scarf.threads, width, options.epi) })
+    and (scarf.picks is none) == (options.length is none)
+    and (if options.length is some(length) { is_measured(scarf.picks, length, options.epi) })
+    and scarf.repeats == options.repeats
+    and scarf.thinnest == options.thinnest
+}
+
+spec fn is_measured(threads: Threads?, inches: Inches, epi: Density?) -> Bool {
+  threads is some(count) and epi is some(density) and measure.is_nearest(count, inches, density)
+}
+
 fn run(options: Options) {
+  // The plan that's printed is for the sett, the scarf and the stock that were asked for.
+  claim before report.describe(printed, given, _) {
+    is_requested(printed.scarf, options)
+      and fit.is_near_largest(printed)
+      and (any sett.parse(_) returned read {
+        fit.answers(printed, read, printed.scarf, options.center)
+      })
+      and (any requested_supply(_, _) returned requested { identical(given, requested) })
+  }
+
   // The plan that's printed is the one that was drawn, and it's printed only once that's saved.
   claim before report.describe(printed, _, _) {
     options.out is none or (last save_picture(_, drawn, _, _) returned _ and drawn == printed)
