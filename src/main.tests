@@ -47,6 +47,25 @@ test "a sett may be one argument or several" with scenarios {
 test "a mistake in the sett is explained" with scenarios {
   with_tool(() => {
     expect run_command("K4 R0 -t 26") == refusal("stripe 2 should have from 1 to 100000 threads")
+    expect run_command("K4 R -t 26")
+      == refusal("stripe 2 should be a yarn's letters and a count, such as R24")
+    expect run_command("K4 R/6 Y2 -t 26")
+      == refusal("stripe 2 has a /, but only the first and last are pivots")
+    expect run_command("K4 R6 R2 -t 26")
+      == refusal("stripe 3 has the same yarn as the one before it")
+    expect run_command("K4 -t 26") == refusal("a sett needs at least two stripes")
+  })
+}
+
+test "a kept line and a poor edge are pointed out" with scenarios {
+  with_tool(() => {
+    narrow = run_command("K4 R24 K24 Y4 -t 14").stdout
+    expect narrow.contains("K         4    2  thin line kept\nR        24    2\n")
+    expect narrow.contains("An edge falls on a narrow stripe.")
+
+    sliver = run_command("K20 R20 -t 63 --thinnest 20").stdout
+    expect sliver.contains("An edge cuts a stripe to a sliver.")
+    expect sliver.contains("The right side has one thread more than the left.")
   })
 }
 

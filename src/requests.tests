@@ -87,6 +87,7 @@ pub fn Request.arguments_for(self, threads: Int) -> Text {
 pub fn Request.check(self, printed: Printout, stock: Stock = Map()) {
   @check_sett(printed)
   @check_warp(printed)
+  check_remarks(printed)
 
   expect printed.picks == @picks()
   if @picks() is some(picks) {
@@ -144,6 +145,37 @@ fn Request.check_yarns(self, printed: Printout, stock: Stock) {
     missing = yarn.yards - (yarn.stock else yarn.yards)
     expect yarn.note == if missing > 0 { "short by {missing}" } else { "" }
   }
+}
+
+// The notes beside the list, and the remarks on its edges and proportions, have to be true of it.
+fn check_remarks(printed: Printout) {
+  (rows, last) = (printed.changes, printed.changes.size - 1)
+  ring = rows + rows[1..last].reversed()
+  center = printed.steps.find_where(step => step.note == "center") else panic("there's no center")
+
+  var has_good_edges = true
+  for at, step in printed.steps {
+    position = (at - center).floor_mod(ring.size)
+    (stripe, kept) = (ring[position], step.band.threads)
+    if kept < stripe.now {
+      expect step.note == "cut from {stripe.now}"
+    } else if at != center {
+      expect step.note == if position == 0 or position == last { "pivot" } else { "" }
+    }
+
+    if at == 0 or at == printed.steps.size - 1 {
+      is_broad = stripe.was * rows.size >= rows.sum(row => row.was)
+      is_enough = (if kept < 4 { 2 } else { 3 }) * kept >= stripe.now
+      has_good_edges = has_good_edges and is_broad and is_enough
+    }
+  }
+
+  expect printed.says_edges_are_good == has_good_edges
+
+  // This is what the stripes that grew have gained. It's printed to a tenth of a percent.
+  (was, now) = (ring.sum(row => row.was), ring.sum(row => row.now))
+  gained = ring.sum(row => max(row.now * was - row.was * now, 0))
+  expect (printed.percent_off - 100.0 * F64(gained) / F64(was * now)).abs() < 0.050001
 }
 
 // The bands have to be the repeat, laid end to end, with its first stripe in the middle.

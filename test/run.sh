@@ -25,4 +25,11 @@ awk 'BEGIN { for (i = 0; i < 50000; i++) print (i % 2 ? "K" : "R") (i * 7919 % 1
 "$PROGRAM" $(cat sett) --threads 100000 --thinnest 1 > plan
 test "$(wound plan)" -eq 100000
 
+# A plan that can't be printed isn't a success.
+if [ -w /dev/full ]; then
+  code=0
+  "$PROGRAM" K4 R6 --threads 30 > /dev/full 2> errors || code=$?
+  test "$code" -eq 3
+fi
+
 "$PROGRAM" --help | grep -q usage
