@@ -4,7 +4,7 @@
 - **Is a pivot's count its whole width?** Books differ. Here it is, so `K/4` is four threads in the
   cloth. A sett that gives half counts needs its two pivots doubled before it's entered.
 - **What is the yarn stock for?** The spec doesn't say. Here it's the yards on hand of each yarn.
-  The fit prefers a layout that the stock covers, and says what's short if there's none.
+  The fit prefers a layout that the stock covers, and says what's short if it finds none.
 - **May the scarf's edge cut a stripe?** Here it may, but only further out than a whole copy of
   every stripe. The rule on wider and narrower stripes is about whole stripes.
 
@@ -26,12 +26,14 @@
 - The fit tries about 200 scales for each pivot, from the largest that fits down to two thirds of
   that. It prefers good edges, then the sett unchanged, then true proportions and a large repeat. So
   a sett that fits may still be reduced, if its edges would be poor.
+- Each 1% of truer proportions is worth about 4% of the repeat's size, and so is having equal sides.
 - A good edge is in a stripe of at least average width, and keeps a third of it. If that's under
   four threads, it keeps half. If no plan has good edges, the best one is printed with a remark.
 - Counts may be odd. If the two sides can't be equal, the right one has the extra thread.
 - If the stock doesn't cover the best plan, the best of those plans that it does cover is printed,
   with a remark. If there's none, the best plan is printed with its shortages.
-- The weft has the warp's sett, centered along the length. Its two ends fall where they may.
+- The weft has the warp's sett, centered along the length. Its two ends fall where they may, so
+  the weft of a very short scarf may lack some stripes.
 - A width or a length is rounded to the nearest thread. Nothing is added for draw-in, shrinkage in
   the wash or floating selvedges.
 - `--stock` or `--color` for a yarn that isn't in the sett, or twice for one yarn, is refused.
