@@ -69,6 +69,18 @@ test "a kept line and a poor edge are pointed out" with scenarios {
   })
 }
 
+test "a tartan isn't flattened to put its edges in a stripe that's no longer broad" with scenarios {
+  with_tool(() => {
+    gordon = run_command("B24 K4 B4 K4 B4 K24 G24 Y4 G24 K24 B24 K4 B4 -t 72").stdout
+    expect gordon.contains(": B/4 K2 B2 K2 B2 K4 G4 Y2 G4 K4 B4 K2 B/2\n")
+    expect gordon.contains("An edge falls on a narrow stripe.")
+
+    stewart = run_command("R72 B8 K12 Y2 K4 W4 K4 G16 R8 K4 R4 W2 -t 100").stdout
+    expect stewart.contains(": R/32 B4 K5 Y2 K2 W2 K2 G7 R4 K2 R2 W/2\n")
+    expect stewart.contains("An edge falls on a narrow stripe.")
+  })
+}
+
 test "a scarf that's too narrow is refused" with scenarios {
   with_tool(() => {
     expect run_command("K4 R24 K24 Y4 -t 13")
