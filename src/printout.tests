@@ -1,7 +1,7 @@
 // Reads a printed plan back, as the weaver would. It uses none of the program's own code.
 
 // A row of the stripe table.
-pub data Change { yarn: Text, was: Int, now: Int }
+pub data Change { yarn: Text, was: Int, now: Int, note: Text }
 
 // Neighboring threads of one yarn.
 pub data Band { yarn: Text, threads: Int }
@@ -79,7 +79,7 @@ fn bands(text: Str) -> List<Band> {
 
 fn change(line: Str) -> Change {
   row = cells(line)
-  Change { yarn: row[0], was: number(row[1]), now: number(row[2]) }
+  Change { yarn: row[0], was: number(row[1]), now: number(row[2]), note: row[3..].join(" ") }
 }
 
 fn step(line: Str) -> Step {

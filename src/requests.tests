@@ -1,6 +1,6 @@
 // What a weaver might ask for, and the rules that the printed answer has to keep. The claims stop
 // at the Plan, so these check the rules again on what she reads, without the program's own code.
-import ./printout { Band, Printout, threads_of }
+import ./printout { Band, Change, Printout, threads_of }
 import ./samples { SmallCount }
 
 type Counts = List<SmallCount> where 2 <= it.size <= 8
@@ -87,7 +87,7 @@ pub fn Request.arguments_for(self, threads: Int) -> Text {
 pub fn Request.check(self, printed: Printout, stock: Stock = Map()) {
   @check_sett(printed)
   @check_warp(printed)
-  check_remarks(printed)
+  @check_remarks(printed)
 
   expect printed.picks == @picks()
   if @picks() is some(picks) {
@@ -148,7 +148,7 @@ fn Request.check_yarns(self, printed: Printout, stock: Stock) {
 }
 
 // The notes beside the list, and the remarks on its edges and proportions, have to be true of it.
-fn check_remarks(printed: Printout) {
+fn Request.check_remarks(self, printed: Printout) {
   (rows, last) = (printed.changes, printed.changes.size - 1)
   ring = rows + rows[1..last].reversed()
   center = printed.steps.find_where(step => step.note == "center") else panic("there's no center")
@@ -164,7 +164,11 @@ fn check_remarks(printed: Printout) {
     }
 
     if at == 0 or at == printed.steps.size - 1 {
+      if printed.says_edges_are_good { check_stands_out(stripe, rows) }
+
       is_broad = stripe.was * rows.size >= rows.sum(row => row.was)
+        and stripe.now * rows.size >= rows.sum(row => row.now)
+        and (stripe.now == stripe.was or stripe.now > @thinnest)
       is_enough = (if kept < 4 { 2 } else { 3 }) * kept >= stripe.now
       has_good_edges = has_good_edges and is_broad and is_enough
     }
@@ -176,6 +180,13 @@ fn check_remarks(printed: Printout) {
   (was, now) = (ring.sum(row => row.was), ring.sum(row => row.now))
   gained = ring.sum(row => max(row.now * was - row.was * now, 0))
   expect (printed.percent_off - 100.0 * F64(gained) / F64(was * now)).abs() < 0.050001
+}
+
+// Whatever the rule for it, a stripe that's called broad can't have been lost among the thin lines.
+fn check_stands_out(stripe: Change, rows: [Change]) {
+  for line in rows {
+    if line.note == "thin line kept" and line.was < stripe.was { expect line.now < stripe.now }
+  }
 }
 
 // The bands have to be the repeat, laid end to end, with its first stripe in the middle.
