@@ -27,8 +27,10 @@
   that. It prefers good edges, then the sett unchanged, then true proportions and a large repeat. So
   a sett that fits may still be reduced, if its edges would be poor.
 - Each 1% of truer proportions is worth about 4% of the repeat's size, and so is having equal sides.
-- A good edge is in a stripe of at least average width, and keeps a third of it. If that's under
-  four threads, it keeps half. If no plan has good edges, the best one is printed with a remark.
+- A broad stripe has at least average width, both before and after reducing, and hasn't been
+  reduced to `--thinnest`.
+- A good edge is in a broad stripe, and keeps a third of it. If that's under four threads, it keeps
+  half. If no plan has good edges, the best one is printed with a remark.
 - Counts may be odd. If the two sides can't be equal, the right one has the extra thread.
 - If the stock doesn't cover the best plan, the best of those plans that it does cover is printed,
   with a remark. If there's none, the best plan is printed with its shortages.

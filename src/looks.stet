@@ -33,11 +33,19 @@ fn edge_at(run: Run, plan: Plan) -> Edge {
   whole = plan.reduced.stripes[run.stripe].threads
   if 3 * run.threads < whole { return :sliver }
   if 2 * run.threads < whole and run.threads < narrowest_selvedge { return :sliver }
-  if is_broad(plan.original, run.stripe) { :broad_stripe } else { :thin_line }
+  if is_broad(plan, run.stripe) { :broad_stripe } else { :thin_line }
 }
 
-// A broad stripe is at least as wide as the sett's average one.
-fn is_broad(sett: Sett, stripe: Size) -> Bool {
+// A stripe has to be broad in the cloth too, or the search would flatten the tartan to reach one
+// that only used to be. Average width isn't enough there, since in a flattened sett all have it.
+fn is_broad(plan: Plan, stripe: Size) -> Bool {
+  (was, now) = (plan.original.stripes[stripe].threads, plan.reduced.stripes[stripe].threads)
+  (now == was or now > plan.scarf.thinnest)
+    and is_average_or_wider(plan.original, stripe)
+    and is_average_or_wider(plan.reduced, stripe)
+}
+
+fn is_average_or_wider(sett: Sett, stripe: Size) -> Bool {
   sett.stripes[stripe].threads * sett.stripes.size >= sett.stripes.sum(each => each.threads)
 }
 
