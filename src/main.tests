@@ -138,6 +138,20 @@ test "a length adds the weft, and the picture is then the whole scarf" with scen
   })
 }
 
+test "a weft that's too short for every stripe is pointed out" with scenarios {
+  with_tool(() => {
+    mat = "K4 R96 K96 Y4 --width 20 --epi 20"
+    expect run_command("{mat} --length 10").stdout.contains("""
+      K15 R83 K3 R83 K16
+      This weft is too short to hold every stripe whole on both sides.
+      That takes 341 picks.
+
+      """)
+    expect run_command("{mat} --length 17").stdout.contains("That takes 341 picks.")
+    expect not run_command("{mat} --length 17.05").stdout.contains("too short")
+  })
+}
+
 test "a size that's missing, doubled or out of range is refused" with scenarios {
   with_tool(() => {
     expect run_command("K4 R6") == refusal("give either --threads or --width")
