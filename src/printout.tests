@@ -23,6 +23,7 @@ pub data Printout {
   steps: List<Step>,
   picks: Int?,
   weft: List<Band>,
+  picks_wanted: Int?,  // what it says that every stripe takes, if the weft is too short
   yarns: List<Yarn>,
 }
 
@@ -30,7 +31,8 @@ pub fn read(stdout: Str) -> Printout {
   sett = section(stdout, "Sett, from the center out: ") else panic("there's no sett")
   off = section(stdout, "proportions are off by ") else panic("there's no word on proportions")
   warp = section(stdout, "Warp: ") else panic("there's no winding list")
-  weft = section(stdout, "Weft: ")
+  weft = section(stdout.cut_text("This weft is too short").0, "Weft: ")
+  wanted = section(stdout, "That takes ")
   yarns = section(stdout, "Yarn, with ")
   Printout {
     says_stock_is_enough: stdout.contains("so here is one that doesn't"),
@@ -43,6 +45,7 @@ pub fn read(stdout: Str) -> Printout {
     steps: warp[2..].map(line => step(line)),
     picks: weft.map(lines => number(cells(lines[0])[0])),
     weft: if weft is some(lines) { bands(lines[1..].join(" ")) } else { [] },
+    picks_wanted: wanted.map(lines => number(cells(lines[0])[0])),
     yarns: if yarns is some(lines) { lines[2..].map(line => yarn(line)) } else { [] },
   }
 }

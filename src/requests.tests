@@ -92,6 +92,7 @@ pub fn Request.check(self, printed: Printout, stock: Stock = Map()) {
   expect printed.picks == @picks()
   if @picks() is some(picks) {
     check_mirrored(printed.weft, printed.sett, picks)
+    check_weft_has_every_stripe(printed, picks)
     @check_yarns(printed, stock)
   }
 }
@@ -125,6 +126,14 @@ fn Request.check_warp(self, printed: Printout) {
   (left, right) = (threads_of(warp[..center]).reversed(), threads_of(warp[center + 1..]))
   expect right.first_items(left.size) == left and right.size - left.size <= 1
   expect printed.says_sides_match == (left == right)
+}
+
+// Either every stripe is in the weft, whole, on both sides, or the plan says what that would take.
+fn check_weft_has_every_stripe(printed: Printout, picks: Int) {
+  both_sides = threads_of(printed.sett[1..].reversed() + printed.sett)
+  left = max(picks - both_sides.size, 0) / 2
+  is_whole = threads_of(printed.weft)[left..].first_items(both_sides.size) == both_sides
+  expect printed.picks_wanted == if is_whole { none } else { both_sides.size }
 }
 
 // Measures the yarn from the printed warp and weft.
