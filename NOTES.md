@@ -34,8 +34,8 @@
 - Counts may be odd. If the two sides can't be equal, the right one has the extra thread.
 - If the stock doesn't cover the best plan, the best of those plans that it does cover is printed,
   with a remark. If there's none, the best plan is printed with its shortages.
-- The weft has the warp's sett, centered along the length. Its two ends fall where they may, so
-  the weft of a very short scarf may lack some stripes.
+- The weft has the warp's sett, centered along the length. Its two ends fall where they may. If it's
+  too short to hold every stripe whole on both sides, a remark gives the picks that would.
 - A width or a length is rounded to the nearest thread. Nothing is added for draw-in, shrinkage in
   the wash or floating selvedges.
 - `--stock` or `--color` for a yarn that isn't in the sett, or twice for one yarn, is refused.

@@ -5,7 +5,7 @@ import ./looks
 import ./plan { Plan }
 import ./scale
 import ./sett { Sett }
-import ./winding { Winding }
+import ./winding { Winding, span }
 import ./yardage { Supply, needs, take_up_percent }
 
 const line_width = 72.0
@@ -95,7 +95,14 @@ fn winding_list(sett: Sett, warp: Winding) -> Text {
 fn weft_order(plan: Plan, picks: Int) -> Text {
   words = plan.weft.runs.map(run => "{plan.reduced.stripes[run.stripe].yarn}{run.threads}")
   lines = wrapping.at_spaces(words.join(" "), line_width, line => F64(line.size))
-  "Weft: {picks} picks, from top to bottom\n" + lines.join("\n") + "\n"
+  "Weft: {picks} picks, from top to bottom\n" + lines.join("\n") + "\n" + weft_remark(plan, picks)
+}
+
+// The sett is fitted to the width alone, so that a short sample can be woven on the scarf's warp.
+fn weft_remark(plan: Plan, picks: Int) -> Text {
+  wanted = span(plan.reduced)
+  if picks >= wanted { return "" }
+  "This weft is too short to hold every stripe whole on both sides.\nThat takes {wanted} picks.\n"
 }
 
 fn yarn_table(plan: Plan, supply: Supply) -> Text {
