@@ -105,6 +105,10 @@ fn save_picture(path: Path, chosen: Plan, dyes: Map<Text, Color>, zoom: weave.Zo
     }
   }
 
+  // It succeeds only if the file was saved.
+  claim if succeeds { io.save_with returned _ }
+  claim if succeeds { weave.Cloth.draw returned _ }
+
   stripe_colors = palette.stripe_colors(chosen.reduced, dyes)
   cloth = weave.Cloth {
     warp: weave.thread_colors(chosen.warp, stripe_colors),
@@ -142,6 +146,11 @@ fn run(options: Options) {
   // The plan that's printed is the one that was drawn, and it's printed only once that's saved.
   claim before report.describe(printed, _, _) {
     options.out is none or (last save_picture(_, drawn, _, _) returned _ and drawn == printed)
+  }
+
+  // It's drawn in the colors that were asked for.
+  claim before save_picture(_, _, used, _) {
+    any by_yarn<Color>(_, _, _) returned requested { identical(used, requested) }
   }
 
   claim save_picture.calls.size <= 1 and report.describe.calls.size <= 1
