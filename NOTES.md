@@ -1,15 +1,27 @@
 # Notes
 
 ## Open questions
+- **May a much smaller sett be used to suit the stock?** Here it isn't: the fit stops at two thirds
+  of the largest. So a shortage can be reported for a stock that `--repeats 2` would make do with.
+- **How much of the proportions is a good edge worth?** Here it comes first, whatever it costs. The
+  sett `B24 K4 B4 K4 B4 K24 G24 Y4 G24 K24 B24 K4 B4` is 11.8% off on 98 threads, and 20.7% on 100.
+  The alternative is a limit, past which a poor edge is accepted with its remark.
+- **Should the length affect the fit?** Here it doesn't, so a sample has the same warp as its scarf.
+  But the weft can then end in a sliver with no remark, and a piece that's shorter than it's wide
+  can lack stripes in its weft, with one.
+- **Should a huge picture be refused?** Here there's no limit, and 20,000 threads make 19 GB. A run
+  that's interrupted while it saves leaves its part in a hidden file beside the picture.
 - **Is a pivot's count its whole width?** Books differ. Here it is, so `K/4` is four threads in the
   cloth. A sett that gives half counts needs its two pivots doubled before it's entered.
 - **What is the yarn stock for?** The spec doesn't say. Here it's the yards on hand of each yarn.
   The fit prefers a layout that the stock covers, and says what's short if it finds none.
 - **May the scarf's edge cut a stripe?** Here it may, but only further out than a whole copy of
-  every stripe. The rule on wider and narrower stripes is about whole stripes.
+  every stripe. The rule on wider and narrower stripes is about whole stripes, and so is
+  `--thinnest`. So `K4 R24 K24 Y4` on 16 threads has 1 thread of K24 at each edge, and 2 of each Y4.
 
 ## Rules that must always hold
-1. No stripe disappears. Each one is in the scarf, whole, on both sides of the center.
+1. No stripe disappears. Each one is in the warp, whole, on both sides of the center. So it is in
+   the weft, or else I'm told.
 2. A wider stripe never becomes narrower than one it used to exceed, and equal stripes stay equal.
 3. Pivot stripes are never doubled by mirroring.
 4. The winding list totals exactly the number of threads that I asked for.
@@ -20,6 +32,7 @@
 ## Other rules that a user would notice
 - Only mirrored setts are read. They need two stripes or more, and neighbors need different yarns.
 - A yarn's code is one or more letters, in either case. Lengths are in inches and yards only.
+- `--width`, `--length` and `--epi` take up to three decimals. `--stock` and `--waste` take none.
 - A count, the width and the length are each at most 100,000 threads.
 - A sett is never enlarged, and a stripe that's already below `--thinnest` is left as it is.
 - A scarf that can't hold every stripe at its thinnest is refused, with the width that would do.
