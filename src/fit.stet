@@ -1,6 +1,7 @@
 // Fits a sett to a scarf, by trying each pivot in the center at a range of scales.
 import ./looks
 import ./plan { Plan, Scarf, fits, plan_at, room_for, smaller_takes_less_room, threads_needed }
+import ./proportions { Shift, shift }
 import ./scale { Scale, full_size, reduce }
 import ./sett { Sett }
 import ./yardage { Supply }
@@ -8,6 +9,8 @@ import ./yardage { Supply }
 // The search goes down from the largest scale that fits to two thirds of it, in this many steps.
 // Even with one repeat across the scarf, that moves each edge halfway from pivot to pivot.
 const steps = 200
+
+type Step = Int where 0 <= it <= steps
 
 pub type Center = first | last | either
 
@@ -33,7 +36,7 @@ pub spec fn is_near_largest(plan: Plan) -> Bool {
   }
 }
 
-// Returns the plan that looks best.
+// Returns the plan that looks best, of those that are nearly as true as the truest.
 pub fn fit(sett: Sett, scarf: Scarf, center: Center = :either) -> Plan {
   claim if succeeds {
     answers(result, sett, scarf, center) and is_near_largest(result)
@@ -49,7 +52,7 @@ pub fn fit(sett: Sett, scarf: Scarf, center: Center = :either) -> Plan {
     else fail TooNarrow { threads_needed: narrowest(sett, scarf, center) }
 }
 
-// Returns the plan that looks best of those that the stock covers, if it finds any.
+// Makes the same choice among just the plans that the stock covers, if it finds any.
 pub fn fit_to_stock(sett: Sett, scarf: Scarf, center: Center, supply: Supply) -> Plan? {
   claim if result is some(plan) { answers(plan, sett, scarf, center) and is_near_largest(plan) }
   claim if result is some(plan) { supply.is_enough_for(plan) }
@@ -57,34 +60,69 @@ pub fn fit_to_stock(sett: Sett, scarf: Scarf, center: Center, supply: Supply) ->
   search(sett, scarf, center, supply)
 }
 
+// The layouts are gone through twice, since keeping 400 plans of a large scarf would take a
+// gigabyte.
 fn search(sett: Sett, scarf: Scarf, center: Center, supply: Supply?) -> Plan? {
-  var best: Plan? = none
-  if center != :last { improve(edit best, sett, scarf, supply) }
-  if center != :first { improve(edit best, sett.flipped(), scarf, supply) }
+  var truest: Plan? = none
+  if center != :last { find_truer(edit truest, sett, scarf, supply) }
+  if center != :first { find_truer(edit truest, sett.flipped(), scarf, supply) }
+
+  var best = try truest
+  least = shift(best.original, best.reduced)
+  if center != :last { improve(edit best, sett, scarf, supply, least) }
+  if center != :first { improve(edit best, sett.flipped(), scarf, supply, least) }
   best
 }
 
-// Replaces `best` with any better plan that's centered on the sett's first stripe.
-fn improve(edit best: Plan?, sett: Sett, scarf: Scarf, supply: Supply?) {
-  claim best == old best or (best is some(plan) and plan.original == sett and plan.scarf == scarf)
-  claim best == old best or (best is some(plan) and is_near_largest(plan))
+// Replaces `truest` with any truer plan that's centered on the sett's first stripe.
+fn find_truer(edit truest: Plan?, sett: Sett, scarf: Scarf, supply: Supply?) {
+  claim truest == old truest
+    or (truest is some(plan) and plan.original == sett and plan.scarf == scarf)
+  claim truest == old truest or (truest is some(plan) and is_near_largest(plan))
   claim if supply is none {
-    (best is none) == (old best is none and not fits(sett, 0, scarf))
+    (truest is none) == (old truest is none and not fits(sett, 0, scarf))
   }
 
   claim if supply is some(known) {
-    best == old best or (best is some(plan) and known.is_enough_for(plan))
+    truest == old truest or (truest is some(plan) and known.is_enough_for(plan))
   }
 
   largest = largest_scale(sett, scarf) else return
+  var least = truest.map(plan => shift(plan.original, plan.reduced))
   for step in 0..=steps {
-    scale = largest - largest * step / (3 * steps)
-    prove fits(sett, scale, scarf)  // So the panic below can't happen.
-    plan = plan_at(sett, scale, scarf) else panic("a smaller scale never needs more threads")
-    if best is some(rival) and not looks.is_better(plan, rival) { continue }
+    scale = scale_at(largest, step)
+    moved = shift(sett, reduce(sett, scale, scarf.thinnest))
+    if least is some(rival) and not moved.is_truer_than(rival) { continue }
+    plan = fitting_plan(sett, scale, scarf)
+    if supply is some(known) and not known.covers(plan) { continue }
+    truest = plan
+    least = moved
+  }
+}
+
+// Replaces `best` with any better plan that's centered on the sett's first stripe, and whose
+// proportions are close to the truest.
+fn improve(edit best: Plan, sett: Sett, scarf: Scarf, supply: Supply?, truest: Shift) {
+  claim best == old best or (best.original == sett and best.scarf == scarf)
+  claim best == old best or is_near_largest(best)
+  claim if supply is some(known) { best == old best or known.is_enough_for(best) }
+
+  largest = largest_scale(sett, scarf) else return
+  for step in 0..=steps {
+    plan = fitting_plan(sett, scale_at(largest, step), scarf)
+    if not looks.is_better(plan, best) { continue }
+    if not shift(sett, plan.reduced).is_close_to(truest) { continue }
     if supply is some(known) and not known.covers(plan) { continue }
     best = plan
   }
+}
+
+fn scale_at(largest: Scale, step: Step) -> Scale { largest - largest * step / (3 * steps) }
+
+fn fitting_plan(sett: Sett, scale: Scale, scarf: Scarf) -> Plan {
+  proved require fits(sett, scale, scarf)  // So the panic below can't happen.
+
+  plan_at(sett, scale, scarf) else panic("a smaller scale never needs more threads")
 }
 
 fn narrowest(sett: Sett, scarf: Scarf, center: Center) -> Int {

@@ -76,8 +76,6 @@ test "the stock can decide which pivot is in the center" {
   expect fit_to_stock(original, scarf, :either, supply) is none
 }
 
-type Step = Int where 0 <= it <= 200
-
 // Returns the largest scale at which there's a plan, a binary digit at a time.
 fn top_scale(sett: Sett, scarf: Scarf) -> Scale {
   var top: Scale = 0
@@ -90,7 +88,96 @@ fn top_scale(sett: Sett, scarf: Scarf) -> Scale {
   top
 }
 
-test "a stock that's just enough for one of the layouts finds it, or a better one" (
+fn tried_layouts(original: Sett, scarf: Scarf, center: Center) -> List<Plan> {
+  var layouts = List<Plan>()
+  for (centered, barred) in [(original, Center.last), (original.flipped(), Center.first)] {
+    if center == barred { continue }
+    top = top_scale(centered, scarf)
+    for step in 0..=200 {
+      if plan_at(centered, top - top * step / 600, scarf) is some(layout) { layouts.push(layout) }
+    }
+  }
+
+  layouts
+}
+
+// Returns how far off a layout is in percentage points, as a numerator and a denominator.
+fn points_off(layout: Plan) -> (i128, i128) {
+  (was, now) = (whole_repeat(layout.original), whole_repeat(layout.reduced))
+  (was_total, now_total) = (was.sum(), now.sum())
+  var change = 0
+  for at in 0..was.size { change += (now[at] * was_total - was[at] * now_total).abs() }
+  (50 * change, was_total * now_total)
+}
+
+fn whole_repeat(sett: Sett) -> List<Int> {
+  counts: List<Int> = sett.stripes.map(stripe => Int(stripe.threads))
+  counts + counts[1..counts.size - 1].reversed()
+}
+
+fn is_within_five(off: (i128, i128), other: (i128, i128)) -> Bool {
+  off.0 * other.1 <= (other.0 + 5 * other.1) * off.1
+}
+
+// Sets aside each layout that's off by over five points more than some other.
+fn true_enough(layouts: [Plan]) -> List<Plan> {
+  all_off = Set.of(layouts.map(layout => points_off(layout)))
+  layouts.filter(layout => {
+    off = points_off(layout)
+    all_off.all(other => is_within_five(off, other))
+  })
+}
+
+// A slow model of the choice. Of equally good layouts, it takes the first.
+fn model_choice(layouts: [Plan]) -> Plan? {
+  var best: Plan? = none
+  for layout in true_enough(layouts) {
+    if best is some(rival) and not looks.is_better(layout, rival) { continue }
+    best = layout
+  }
+
+  best
+}
+
+fn just_enough_for(layout: Plan) -> Supply {
+  var supply = Supply { density: 1, waste: 24, stock: Map() }
+  for need in yardage.needs(layout, supply) { supply.stock[need.yarn] = need.yards }
+  supply
+}
+
+test "the choice is the model's" (
+  counts: SmallCounts,
+  threads: Width,
+  repeats: Few,
+  thinnest: Few,
+  center: Center,
+) {
+  (original, scarf) = (sett_of(counts), Scarf { threads, repeats, thinnest })
+  expected = model_choice(tried_layouts(original, scarf, center)) else return
+  expect fit(original, scarf, center) == expected
+}
+
+// Generated setts seldom have the thin lines that bring the limit into play.
+test "the choice is the model's for a real tartan, whatever limits the red" {
+  original = parse("R72 B8 K12 Y2 K4 W4 K4 G16 R8 K4 R4 W2")
+  (scarf, center) = (Scarf { threads: each(80, 96, 104, 114), picks: 120 }, each(Center.all))
+  layouts = tried_layouts(original, scarf, center)
+  expect fit(original, scarf, center) == model_choice(layouts)
+
+  for yards in 30..70 by 3 {
+    supply = Supply { density: 12, waste: 24, stock: Map.of_pairs([("R", yards)]) }
+    covered = layouts.filter(layout => supply.covers(layout))
+    expect fit_to_stock(original, scarf, center, supply) == model_choice(covered)
+  }
+}
+
+test "a good edge is worth exactly five points" {
+  // Each is 5% off, where another layout isn't off at all. Floats make both a little over 5%.
+  expect fitted("K8 R2", Scarf { threads: 17 }) == "K/6 R/2"
+  expect fitted("K8 R2 Y8", Scarf { threads: 53 }) == "K/6 R2 Y/6"
+}
+
+test "a stock that's just enough for one of the layouts gets the best that it covers" (
   counts: SmallCounts,
   threads: Width,
   picks: Width,
@@ -102,11 +189,12 @@ test "a stock that's just enough for one of the layouts finds it, or a better on
   top = top_scale(centered, scarf)
   layout = plan_at(centered, top - top * step / 600, scarf) else return
 
-  var supply = Supply { density: 1, waste: 24, stock: Map() }
-  for need in yardage.needs(layout, supply) { supply.stock[need.yarn] = need.yards }
+  supply = just_enough_for(layout)
+  covered = tried_layouts(original, scarf, :either).filter(other => supply.covers(other))
   expect fit_to_stock(original, scarf, :either, supply) is some(found)
     and supply.covers(found)
-    and not looks.is_better(layout, found)
+    and found == model_choice(covered)
+    and is_within_five(points_off(found), points_off(layout))
 }
 
 // The claims would allow two thirds of the largest scale every time, so this asks for a reason.
@@ -123,6 +211,9 @@ test "a larger layout is passed over only for something that's gained" (
   top = top_scale(centered, scarf)
   layout = plan_at(centered, top - top * each(0, step) / 600, scarf) else return
   chosen = fit(original, scarf)
+
+  expect is_within_five(points_off(chosen), points_off(layout))
+  if not true_enough(tried_layouts(original, scarf, :either)).has(layout) { return }
 
   expect Int(looks.worse_edge(chosen)) <= Int(looks.worse_edge(layout))
   if looks.worse_edge(chosen) != looks.worse_edge(layout) { return }

@@ -1,4 +1,5 @@
-// Judges which of two plans makes the better scarf. This is taste, and no rule depends on it.
+// Judges which of two plans makes the better scarf. This is taste, and the search limits how much
+// of the proportions it may cost.
 import ./plan { Plan }
 import ./sett { Sett }
 import ./winding { Run }

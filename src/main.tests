@@ -81,6 +81,47 @@ test "a tartan isn't flattened to put its edges in a stripe that's no longer bro
   })
 }
 
+const stewart_sett = "R72 B8 K12 Y2 K4 W4 K4 G16 R8 K4 R4 W2"
+
+test "a good edge isn't worth over five points of the proportions" with scenarios {
+  with_tool(() => {
+    stewart = run_command("{stewart_sett} --threads 104").stdout
+    expect stewart.starts_with(
+      "Sett, from the center out: R/34 B4 K6 Y2 K2 W2 K2 G7 R4 K2 R2 W/2\n"
+    )
+    expect stewart.contains("off by 3.4%.\nAn edge falls on a narrow stripe.")
+
+    gordon = run_command("B24 K4 B4 K4 B4 K24 G24 Y4 G24 K24 B24 K4 B4 --threads 100").stdout
+    expect gordon.starts_with(
+      "Sett, from the center out: B/2 K2 B6 K6 G6 Y2 G6 K6 B2 K2 B2 K2 B/6\n"
+    )
+    expect gordon.contains("off by 11.8%.\nAn edge falls on a narrow stripe.")
+  })
+}
+
+test "a good edge is still worth less than that" with scenarios {
+  with_tool(() => {
+    stewart = run_command("{stewart_sett} --threads 114").stdout
+    expect stewart.starts_with(
+      "Sett, from the center out: R/28 B3 K5 Y2 K2 W2 K2 G6 R3 K2 R2 W/2\n"
+    )
+    expect stewart.contains("off by 7.2%.\nThe edges fall in a broad stripe.")
+  })
+}
+
+test "the five points are measured from the truest layout that the stock covers" with scenarios {
+  with_tool(() => {
+    ran = run_command("{stewart_sett} --threads 104 --length 10 --epi 12 --stock R=56")
+    expect ran.exit_code == 0
+    expect ran.stdout.starts_with(
+      "The best-looking layout needs more yarn than you have, so here is one that doesn't.\n\n"
+        + "Sett, from the center out: R/24 B3 K4 Y2 K2 W2 K2 G5 R3 K2 R2 W/2\n"
+    )
+    expect ran.stdout.contains("off by 10.2%.\nThe edges fall in a broad stripe.")
+    expect ran.stdout.contains("R       44     44     55     56\n")
+  })
+}
+
 test "a scarf that's too narrow is refused" with scenarios {
   with_tool(() => {
     expect run_command("K4 R24 K24 Y4 -t 13")
