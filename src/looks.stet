@@ -1,8 +1,8 @@
 // Judges which of two plans makes the better scarf. This is taste, and the search limits how much
 // of the proportions it may cost.
 import ./plan { Plan }
-import ./sett { Sett }
-import ./winding { Run }
+import ./sett { Sett, Threads, max_threads }
+import ./winding { Run, Winding, last_runs, span }
 
 // The twill repeats every four threads, and a stripe that's cut to fewer looks like a mistake.
 const narrowest_selvedge = 4
@@ -14,6 +14,10 @@ const odd_thread_cost = 0.01
 // Where an edge falls, from best to worst.
 pub type Edge = broad_stripe | thin_line | sliver
 
+// A stripe's average width, rounded up, before and after reducing. It's worked out once and passed
+// on, since judging every length of a weft would otherwise add up the sett 50,000 times.
+data Averages { was: Int, now: Int }
+
 // Good edges come first, then leaving the sett as it is, and then staying close to it.
 pub fn is_better(plan: Plan, rival: Plan) -> Bool {
   if worse_edge(plan) != worse_edge(rival) { return Int(worse_edge(plan)) < Int(worse_edge(rival)) }
@@ -23,31 +27,51 @@ pub fn is_better(plan: Plan, rival: Plan) -> Bool {
 
 fn is_unchanged(plan: Plan) -> Bool { plan.reduced == plan.original }
 
-pub fn worse_edge(plan: Plan) -> Edge {
-  runs = plan.warp.runs
-  (left, right) = (edge_at(runs[0], plan), edge_at(runs[runs.size - 1], plan))
+pub fn worse_edge(plan: Plan) -> Edge { worse_end(plan.warp, plan) }
+
+pub fn weft_ends_well(plan: Plan) -> Bool { worse_end(plan.weft, plan) == :broad_stripe }
+
+// Returns, in order, each number of picks at which the plan's sett would have every stripe whole on
+// both sides, and two good ends that are equal.
+pub fn good_weft_lengths(plan: Plan) -> List<Threads> {
+  (center, fewest) = (plan.reduced.stripes[0].threads, span(plan.reduced))
+  averages = averages_of(plan)
+  var lengths = List<Threads>()
+  for at, run in last_runs(plan.reduced, (max_threads - center) / 2) {
+    picks = center + 2 * (at + 1)
+    if picks >= fewest and edge_at(run, plan, averages) == :broad_stripe { lengths.push(picks) }
+  }
+
+  lengths
+}
+
+fn worse_end(winding: Winding, plan: Plan) -> Edge {
+  (runs, averages) = (winding.runs, averages_of(plan))
+  (left, right) = (edge_at(runs[0], plan, averages), edge_at(runs[runs.size - 1], plan, averages))
   if Int(left) >= Int(right) { left } else { right }
 }
 
 // A stripe that's cut too far would read as a thin line that the tartan doesn't have.
-fn edge_at(run: Run, plan: Plan) -> Edge {
+fn edge_at(run: Run, plan: Plan, averages: Averages) -> Edge {
   whole = plan.reduced.stripes[run.stripe].threads
   if 3 * run.threads < whole { return :sliver }
   if 2 * run.threads < whole and run.threads < narrowest_selvedge { return :sliver }
-  if is_broad(plan, run.stripe) { :broad_stripe } else { :thin_line }
+  if is_broad(plan, run.stripe, averages) { :broad_stripe } else { :thin_line }
 }
 
 // A stripe has to be broad in the cloth too, or the search would flatten the tartan to reach one
 // that only used to be. Average width isn't enough there, since in a flattened sett all have it.
-fn is_broad(plan: Plan, stripe: Size) -> Bool {
+fn is_broad(plan: Plan, stripe: Size, averages: Averages) -> Bool {
   (was, now) = (plan.original.stripes[stripe].threads, plan.reduced.stripes[stripe].threads)
-  (now == was or now > plan.scarf.thinnest)
-    and is_average_or_wider(plan.original, stripe)
-    and is_average_or_wider(plan.reduced, stripe)
+  (now == was or now > plan.scarf.thinnest) and was >= averages.was and now >= averages.now
 }
 
-fn is_average_or_wider(sett: Sett, stripe: Size) -> Bool {
-  sett.stripes[stripe].threads * sett.stripes.size >= sett.stripes.sum(each => each.threads)
+fn averages_of(plan: Plan) -> Averages {
+  Averages { was: average_width(plan.original), now: average_width(plan.reduced) }
+}
+
+fn average_width(sett: Sett) -> Int {
+  sett.stripes.sum(stripe => stripe.threads).ceil_div(sett.stripes.size)
 }
 
 // Shrinking is counted by its logarithm, so that only the ratio of two plans' sizes matters.

@@ -118,6 +118,7 @@ test "the five points are measured from the truest layout that the stock covers"
         + "Sett, from the center out: R/24 B3 K4 Y2 K2 W2 K2 G5 R3 K2 R2 W/2\n"
     )
     expect ran.stdout.contains("off by 10.2%.\nThe edges fall in a broad stripe.")
+    expect ran.stdout.contains("Y1\nThe weft ends poorly. It would end well at 106 or 152 picks.\n")
     expect ran.stdout.contains("R       44     44     55     56\n")
   })
 }
@@ -190,6 +191,62 @@ test "a weft that's too short for every stripe is pointed out" with scenarios {
       """)
     expect run_command("{mat} --length 17").stdout.contains("That takes 341 picks.")
     expect not run_command("{mat} --length 17.05").stdout.contains("too short")
+  })
+}
+
+const small_scarf = "K4 R24 K24 Y4 --threads 140 --center first"
+
+test "a weft that ends poorly is pointed out, with the nearest that end well" with scenarios {
+  with_tool(() => {
+    ran = run_command("{small_scarf} --length 10.4 --epi 20")
+    expect ran.exit_code == 0
+    expect ran.stdout.contains("""
+      Weft: 208 picks, from top to bottom
+      K2 R24 K24 Y4 K24 R24 K4 R24 K24 Y4 K24 R24 K2
+      The weft ends poorly. It would end well at 204 or 228 picks.
+
+
+      """)
+
+    again = run_command("{small_scarf} --length {each(204, 228)} --epi 1")
+    expect again.exit_code == 0 and not again.stdout.contains("poorly")
+  })
+}
+
+test "one poor end is enough for the remark" with scenarios {
+  with_tool(() => {
+    expect run_command("{small_scarf} --length {each(205, 227)} --epi 1").stdout
+      .contains("\nThe weft ends poorly. It would end well at 204 or 228 picks.\n")
+  })
+}
+
+test "a better weft has every stripe, and at most 100,000 picks" with scenarios {
+  with_tool(() => {
+    expect run_command("{small_scarf} --length 5.6 --epi 20").stdout.contains(
+      "\nK2 Y4 K24 R24 K4 R24 K24 Y4 K2\nThe weft ends poorly. It would end well at 124 picks.\n\n"
+    )
+
+    // The second of these would next end well at 100,002 picks.
+    longest = "-t 244 --center first --length 99999 --epi 1"
+    expect run_command("K120 W2 {longest}").stdout.contains("end well at 99916 or 100000 picks.")
+    expect run_command("K118 W4 {longest}").stdout.contains("end well at 99914 picks.")
+  })
+}
+
+test "a sett with no broad stripe left has no better weft" with scenarios {
+  with_tool(() => {
+    expect run_command("K4 R24 K24 Y4 -t 16 --center first --length 2 --epi 10").stdout
+      .contains("\nR1 K2 Y2 K2 R2 K2 R2 K2 Y2 K2 R1\nThe weft ends poorly.\n\n")
+  })
+}
+
+test "a weft that's too short gets that remark alone" with scenarios {
+  with_tool(() => {
+    short = run_command("{small_scarf} --length 107 --epi 1").stdout
+    expect short.contains("That takes 108 picks.") and not short.contains("poorly")
+
+    whole = run_command("{small_scarf} --length 108 --epi 1").stdout
+    expect whole.contains("poorly") and not whole.contains("too short")
   })
 }
 
@@ -322,6 +379,22 @@ test "what's said of the stock is true of the printed plan" (drawn: Request, sur
       expect best.yarns.any(yarn => stock.get(yarn.name) is some(yards) and yards < yarn.yards)
     } else {
       expect printed.steps == best.steps and printed.weft == best.weft
+    }
+  })
+}
+
+test "a weft of the picks that were named ends well" (drawn: Request) with scenarios {
+  request = Request { ..drawn, length: 12, epi: 12 }
+  with_tool(() => {
+    first = printout.read(run_command(request.arguments()).stdout)
+    expect first.picks == 144
+    request.check(first)
+    for picks in first.better_picks {
+      no_length = Request { ..request, length: none }
+      again = printout.read(run_command("{no_length.arguments()} --length {picks} --epi 1").stdout)
+      expect again.changes == first.changes and again.picks == picks
+      expect not again.says_weft_ends_poorly and again.picks_wanted is none
+      expect again.weft == again.weft.reversed()
     }
   })
 }

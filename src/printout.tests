@@ -24,6 +24,8 @@ pub data Printout {
   picks: Int?,
   weft: List<Band>,
   picks_wanted: Int?,  // what it says that every stripe takes, if the weft is too short
+  says_weft_ends_poorly: Bool,
+  better_picks: List<Int>,  // where it says that the weft would end well
   yarns: List<Yarn>,
 }
 
@@ -31,7 +33,8 @@ pub fn read(stdout: Str) -> Printout {
   sett = section(stdout, "Sett, from the center out: ") else panic("there's no sett")
   off = section(stdout, "proportions are off by ") else panic("there's no word on proportions")
   warp = section(stdout, "Warp: ") else panic("there's no winding list")
-  weft = section(stdout.cut_text("This weft is too short").0, "Weft: ")
+  weft = section(stdout.cut_text("This weft is too short").0.cut_text("The weft ends").0, "Weft: ")
+  poor_end = section(stdout, "\nThe weft ends poorly.")
   wanted = section(stdout, "That takes ")
   yarns = section(stdout, "Yarn, with ")
   Printout {
@@ -46,6 +49,8 @@ pub fn read(stdout: Str) -> Printout {
     picks: weft.map(lines => number(cells(lines[0])[0])),
     weft: if weft is some(lines) { bands(lines[1..].join(" ")) } else { [] },
     picks_wanted: wanted.map(lines => number(cells(lines[0])[0])),
+    says_weft_ends_poorly: poor_end is not none,
+    better_picks: cells((poor_end else []).join(" ")).filter_map(word => word.to_int()),
     yarns: if yarns is some(lines) { lines[2..].map(line => yarn(line)) } else { [] },
   }
 }

@@ -101,8 +101,20 @@ fn weft_order(plan: Plan, picks: Int) -> Text {
 // The sett is fitted to the width alone, so that a short sample can be woven on the scarf's warp.
 fn weft_remark(plan: Plan, picks: Int) -> Text {
   wanted = span(plan.reduced)
-  if picks >= wanted { return "" }
-  "This weft is too short to hold every stripe whole on both sides.\nThat takes {wanted} picks.\n"
+  if picks < wanted {
+    return "This weft is too short to hold every stripe whole on both sides.\n"
+      + "That takes {wanted} picks.\n"
+  }
+
+  if looks.weft_ends_well(plan) { return "" }
+  lengths = looks.good_weft_lengths(plan)
+  match (lengths.last_where(good => good < picks), lengths.first_where(good => good > picks)) {
+    (some(shorter), some(longer)) =>
+      "The weft ends poorly. It would end well at {shorter} or {longer} picks.\n"
+    (some(only), none) | (none, some(only)) =>
+      "The weft ends poorly. It would end well at {only} picks.\n"
+    (none, none) => "The weft ends poorly.\n"
+  }
 }
 
 fn yarn_table(plan: Plan, supply: Supply) -> Text {

@@ -93,6 +93,7 @@ pub fn Request.check(self, printed: Printout, stock: Stock = Map()) {
   if @picks() is some(picks) {
     check_mirrored(printed.weft, printed.sett, picks)
     check_weft_has_every_stripe(printed, picks)
+    @check_weft_ends(printed, picks)
     @check_yarns(printed, stock)
   }
 }
@@ -136,6 +137,57 @@ fn check_weft_has_every_stripe(printed: Printout, picks: Int) {
   expect printed.picks_wanted == if is_whole { none } else { both_sides.size }
 }
 
+// A poor end is pointed out, with the nearest lengths that end well, unless the weft is too short.
+fn Request.check_weft_ends(self, printed: Printout, picks: Int) {
+  is_poor = printed.picks_wanted is none and not @ends_well(printed, picks)
+  expect printed.says_weft_ends_poorly == is_poor
+  if not is_poor { return }
+
+  // The ends come round again after a repeat on each side, so there's no need to look further.
+  period = 2 * one_repeat(printed.sett).size
+  fewest = threads_of(printed.sett[1..] + printed.sett).size
+  var shorter: Int? = none, longer: Int? = none
+  for other in fewest..=picks + period {
+    (top, bottom) = weft_ends(printed, other)
+    if top != bottom or not @ends_well(printed, other) { continue }
+    if other < picks { shorter = other } else if longer is none { longer = other }
+  }
+
+  expect printed.better_picks == [shorter, longer].filter_map(nearest => nearest)
+}
+
+fn Request.ends_well(self, printed: Printout, picks: Int) -> Bool {
+  (top, bottom) = weft_ends(printed, picks)
+  [top, bottom].all(end => @is_good_edge(printed.changes[end.row], end.kept, printed.changes))
+}
+
+// Where a side stops: a row of the stripe table, and how many of its threads are woven.
+data End { row: Int, kept: Int }
+
+fn weft_ends(printed: Printout, picks: Int) -> (End, End) {
+  sides = picks - printed.sett[0].threads
+  (walk_out(printed.sett, sides / 2), walk_out(printed.sett, sides - sides / 2))
+}
+
+fn walk_out(sett: [Band], threads: Int) -> End {
+  var row = 1, direction = 1, kept = threads
+  while kept > sett[row].threads {
+    kept -= sett[row].threads
+    if row == 0 or row == sett.size - 1 { direction = -direction }
+    row += direction
+  }
+
+  End { row, kept }
+}
+
+fn Request.is_good_edge(self, stripe: Change, kept: Int, rows: [Change]) -> Bool {
+  is_broad = stripe.was * rows.size >= rows.sum(row => row.was)
+    and stripe.now * rows.size >= rows.sum(row => row.now)
+    and (stripe.now == stripe.was or stripe.now > @thinnest)
+  is_enough = (if kept < 4 { 2 } else { 3 }) * kept >= stripe.now
+  is_broad and is_enough
+}
+
 // Measures the yarn from the printed warp and weft.
 fn Request.check_yarns(self, printed: Printout, stock: Stock) {
   (warp, weft) = (threads_of(printed.warp()), threads_of(printed.weft))
@@ -174,12 +226,7 @@ fn Request.check_remarks(self, printed: Printout) {
 
     if at == 0 or at == printed.steps.size - 1 {
       if printed.says_edges_are_good { check_stands_out(stripe, rows) }
-
-      is_broad = stripe.was * rows.size >= rows.sum(row => row.was)
-        and stripe.now * rows.size >= rows.sum(row => row.now)
-        and (stripe.now == stripe.was or stripe.now > @thinnest)
-      is_enough = (if kept < 4 { 2 } else { 3 }) * kept >= stripe.now
-      has_good_edges = has_good_edges and is_broad and is_enough
+      has_good_edges = has_good_edges and @is_good_edge(stripe, kept, rows)
     }
   }
 

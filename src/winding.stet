@@ -124,6 +124,16 @@ fn fan_out(sett: Sett, room: Size) -> List<Run> {
   runs
 }
 
+// Returns the run that a side ends in, for each number of threads on that side from 1 to `room`.
+pub fn last_runs(sett: Sett, room: Size) -> List<Run> {
+  var runs = List<Run>()
+  for run in fan_out(sett, room) {
+    for threads in 1..=run.threads { runs.push(Run { stripe: run.stripe, threads }) }
+  }
+
+  runs
+}
+
 // Returns the stripe that's `steps` stripes from the center. With four, that's 0 1 2 3 2 1 0 1 …
 fn stripe_at(stripes: Size, steps: Size) -> Size {
   require stripes >= 2

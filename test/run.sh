@@ -25,6 +25,10 @@ awk 'BEGIN { for (i = 0; i < 50000; i++) print (i % 2 ? "K" : "R") (i * 7919 % 1
 "$PROGRAM" $(cat sett) --threads 100000 --thinnest 1 > plan
 test "$(wound plan)" -eq 100000
 
+# Half as many, which leaves the most lengths of weft to judge. This one ends poorly.
+"$PROGRAM" $(head -n 25000 sett) --threads 100000 --thinnest 1 --length 99.99 --epi 1000 > plan
+grep -q 'It would end well at 99976 or 99994 picks' plan
+
 # A plan that can't be printed isn't a success.
 if [ -w /dev/full ]; then
   code=0
