@@ -115,6 +115,7 @@ fn save_picture(path: Path, chosen: Plan, dyes: Map<Text, Color>, zoom: weave.Zo
     weft: weave.thread_colors(chosen.weft, stripe_colors),
   }
 
+  cloth.check_size(zoom)
   io.save_with(path, add => cloth.draw(zoom, add))
 }
 
@@ -191,6 +192,7 @@ fn main() -> u8 {
       sett.SettError(mistake) => io.report(2, "tartan: {mistake}")
       fit.TooNarrow(reason) => io.report(2, "tartan: {reason}")
       palette.NoColor(reason) => io.report(2, "tartan: {reason}")
+      weave.TooLarge(reason) => io.report(2, "tartan: {reason}")
       io.Error(reason) => io.report(3, "tartan: {reason}")
     }
   }

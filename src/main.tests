@@ -1,5 +1,5 @@
 // These tests run the real main on a simulated machine.
-import server/scenarios { CommandResult, read_file_bytes, run_command }
+import server/scenarios { CommandResult, read_file, read_file_bytes, run_command, write_file }
 import ./loom
 import ./printout { Printout }
 import ./requests { Request, Surpluses, stock_arguments, stock_near }
@@ -159,6 +159,31 @@ test "a picture needs a color for each yarn, and a place to go" with scenarios {
 
     unsaved = run_command("K4 R6 -t 30 -o missing/a.ppm")
     expect unsaved.exit_code == 3 and unsaved.stdout == ""
+  })
+}
+
+test "a huge picture is refused, with the largest zoom that would do" with scenarios {
+  with_tool(() => {
+    too_large = refusal(
+      "the picture would have over 200000000 pixels, and --zoom 3 is the largest that would do"
+    )
+    expect run_command("K4 R24 K24 Y4 --threads 3536 --out big.ppm") == too_large
+    expect read_file_bytes("big.ppm") is none
+
+    // The length counts too, and the refusal comes before any word of a shortage.
+    write_file("big.ppm", "as it was")
+    expect run_command("K4 R6 -t 200 --length 100 --epi 1000 --stock K=1 -o big.ppm") == too_large
+    expect read_file("big.ppm") == "as it was"
+  })
+}
+
+test "a cloth that's too large at any zoom can still be planned" with scenarios {
+  with_tool(() => {
+    expect run_command("K400 R600 -t 14143 -o big.ppm --zoom {each(1, 32)}") == refusal(
+      "the cloth is too large to draw at any zoom, since it has over 200000000 crossings"
+    )
+    expect read_file_bytes("big.ppm") is none
+    expect run_command("K400 R600 -t 14143 --zoom 32").exit_code == 0
   })
 }
 

@@ -5,6 +5,22 @@ import ./winding { Winding }
 // Pixels for each thread.
 pub type Zoom = Int where 1 <= it <= 32
 
+// That's a file of 600 MB. Without a limit, one slip in a number could fill the disk.
+const max_pixels = 200_000_000
+
+// `largest_zoom` is none if the cloth is too large even at one pixel a thread.
+pub data TooLarge { largest_zoom: Zoom? }
+
+TooLarge is Shown {
+  fn text(self) -> LogLine {
+    if @largest_zoom is some(zoom) {
+      "the picture would have over {max_pixels} pixels, and --zoom {zoom} is the largest that would do"
+    } else {
+      "the cloth is too large to draw at any zoom, since it has over {max_pixels} crossings"
+    }
+  }
+}
+
 // A color for each warp thread from the left, and for each weft thread from the top.
 pub data Cloth { warp: List<Color>, weft: List<Color> }
 
@@ -39,6 +55,14 @@ pub proof fn is_a_twill(column: Size, row: Size) {
   claim is_warp_on_top(column + 2, row) != is_warp_on_top(column, row)
   claim is_warp_on_top(column, row + 2) != is_warp_on_top(column, row)
   claim is_warp_on_top(column, row + 1) == is_warp_on_top(column + 1, row)
+}
+
+// Fails if the picture would have too many pixels.
+pub fn Cloth.check_size(self, zoom: Zoom) {
+  crossings = @warp.size * @weft.size
+  if crossings * zoom * zoom > max_pixels {
+    fail TooLarge { largest_zoom: Zoom.of((max_pixels / crossings).isqrt()) }
+  }
 }
 
 // Passes the picture to `add` a line at a time, so a long scarf takes little memory.

@@ -49,3 +49,17 @@ test "no color is changed at one pixel a thread, or shaded by more than a third 
     expect (Int(lit(channel, brightness)) - channel).abs() <= 255 / 3
   }
 }
+
+fn plain_cloth(ends: Size, picks: Size) -> Cloth {
+  Cloth { warp: List.filled(ends, black()), weft: List.filled(picks, white()) }
+}
+
+test "a picture may have 200,000,000 pixels, and no more" {
+  plain_cloth(10_000, 20_000).check_size(1)
+  expect plain_cloth(10_000, 20_000).check_size(2) fails TooLarge { largest_zoom: 1 }
+  expect plain_cloth(10_000, 20_001).check_size(1) fails TooLarge { largest_zoom: none }
+
+  plain_cloth(2500, 5000).check_size(4)
+  expect plain_cloth(2500, 5000).check_size(32) fails TooLarge { largest_zoom: 4 }
+  expect plain_cloth(2501, 5000).check_size(each(4, 32)) fails TooLarge { largest_zoom: 3 }
+}

@@ -29,6 +29,19 @@ test "$(wound plan)" -eq 100000
 "$PROGRAM" $(head -n 25000 sett) --threads 100000 --thinnest 1 --length 99.99 --epi 1000 > plan
 grep -q 'It would end well at 99976 or 99994 picks' plan
 
+# A picture that's refused leaves nothing behind, not even a hidden file, and spares the old one.
+mkdir pictures
+echo 'as it was' > pictures/old.ppm
+for name in old new; do
+  code=0
+  "$PROGRAM" K4 R6 --threads 100000 --zoom 32 --out "pictures/$name.ppm" > plan 2> errors || code=$?
+  test "$code" -eq 2
+  test ! -s plan
+  grep -q 'too large to draw at any zoom' errors
+done
+test "$(ls -A pictures)" = old.ppm
+test "$(cat pictures/old.ppm)" = 'as it was'
+
 # A plan that can't be printed isn't a success.
 if [ -w /dev/full ]; then
   code=0
