@@ -105,6 +105,19 @@ fn save_picture(path: Path, chosen: Plan, dyes: Map<Text, Color>, zoom: weave.Zo
     }
   }
 
+  // A picture is refused just if it's too large, and then no file is touched.
+  claim before io.save_with(_, _) {
+    weave.is_small_enough(chosen.warp.threads(), chosen.weft.threads(), zoom)
+  }
+
+  claim before weave.Cloth.draw(_, used, _) { used == zoom }
+  claim if fails weave.TooLarge(_) {
+    not weave.is_small_enough(chosen.warp.threads(), chosen.weft.threads(), zoom)
+      and io.save_with never called
+  }
+
+  claim never uses files except [io.save_with]
+
   // It succeeds only if the file was saved.
   claim if succeeds { io.save_with returned _ }
   claim if succeeds { weave.Cloth.draw returned _ }
@@ -153,6 +166,9 @@ fn run(options: Options) {
   claim before save_picture(_, _, used, _) {
     any by_yarn<Color>(_, _, _) returned requested { identical(used, requested) }
   }
+
+  // Nothing else touches a file, so a picture that's refused leaves nothing on the disk.
+  claim never uses files except [save_picture]
 
   claim save_picture.calls.size <= 1 and report.describe.calls.size <= 1
 

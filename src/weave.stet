@@ -57,8 +57,21 @@ pub proof fn is_a_twill(column: Size, row: Size) {
   claim is_warp_on_top(column, row + 1) == is_warp_on_top(column + 1, row)
 }
 
+pub spec fn is_small_enough(ends: Int, picks: Int, zoom: Int) -> Bool {
+  (ends * zoom) * (picks * zoom) <= 200_000_000
+}
+
 // Fails if the picture would have too many pixels.
 pub fn Cloth.check_size(self, zoom: Zoom) {
+  claim succeeds == is_small_enough(@warp.size, @weft.size, zoom)
+
+  // The zoom that's named is the largest that would do, and none is named only if none would.
+  claim if fails TooLarge(reason) {
+    every other: Zoom {
+      is_small_enough(@warp.size, @weft.size, other) == (other <= (reason.largest_zoom else 0))
+    }
+  }
+
   crossings = @warp.size * @weft.size
   if crossings * zoom * zoom > max_pixels {
     fail TooLarge { largest_zoom: Zoom.of((max_pixels / crossings).isqrt()) }
