@@ -1,7 +1,7 @@
 // Fits a sett to a scarf, by trying each pivot in the center at a range of scales.
 import ./looks
 import ./plan { Plan, Scarf, fits, plan_at, room_for, smaller_takes_less_room, threads_needed }
-import ./proportions { Shift, shift }
+import ./proportions { Fraction, Shift, carries_over, is_within, off_by, shift }
 import ./scale { Scale, full_size, reduce }
 import ./sett { Sett }
 import ./yardage { Supply }
@@ -36,10 +36,57 @@ pub spec fn is_near_largest(plan: Plan) -> Bool {
   }
 }
 
+pub spec fn off(plan: Plan) -> Fraction { off_by(plan.original, plan.reduced) }
+
+// If the stock covers a layout that's tried, it covers the plan too, and the plan is at most five
+// points less true. With no stock, every layout counts.
+pub spec fn is_true_enough(plan: Plan, sett: Sett, center: Center, supply: Supply?) -> Bool {
+  every layout: Plan {
+    if answers(layout, sett, plan.scarf, center)
+        and is_tried(layout)
+        and is_covered(layout, supply) {
+      is_covered(plan, supply) and is_within(5, off(plan), off(layout))
+    }
+  }
+}
+
+spec fn is_covered(plan: Plan, supply: Supply?) -> Bool {
+  if supply is some(known) { known.is_enough_for(plan) }
+}
+
+// The layout is one of the 201 for its pivot, from the largest scale down to two thirds of that.
+pub spec fn is_tried(layout: Plan) -> Bool {
+  any largest: Scale {
+    is_largest(largest, layout.original, layout.scarf)
+      and any step: Step { is_at_step(layout, largest, step) }
+  }
+}
+
+spec fn is_largest(largest: Scale, sett: Sett, scarf: Scarf) -> Bool {
+  every scale: Scale { fits(sett, scale, scarf) == (scale <= largest) }
+}
+
+spec fn is_at_step(layout: Plan, largest: Scale, step: Step) -> Bool {
+  layout.scale == largest - largest * step / 600
+    and plan_at(layout.original, layout.scale, layout.scarf) == layout
+}
+
+// The layout is tried for this sett's first pivot, and any stock covers it.
+spec fn is_choice(layout: Plan, sett: Sett, scarf: Scarf, supply: Supply?) -> Bool {
+  layout.original == sett
+    and layout.scarf == scarf
+    and is_tried(layout)
+    and is_covered(layout, supply)
+}
+
 // Returns the plan that looks best, of those that are nearly as true as the truest.
 pub fn fit(sett: Sett, scarf: Scarf, center: Center = :either) -> Plan {
   claim if succeeds {
     answers(result, sett, scarf, center) and is_near_largest(result)
+  }
+
+  claim if succeeds {
+    is_tried(result) and is_true_enough(result, sett, center, none)
   }
 
   // A scarf is refused just if the thinnest stripes don't fit, and then with the width they take.
@@ -55,7 +102,14 @@ pub fn fit(sett: Sett, scarf: Scarf, center: Center = :either) -> Plan {
 // Makes the same choice among just the plans that the stock covers, if it finds any.
 pub fn fit_to_stock(sett: Sett, scarf: Scarf, center: Center, supply: Supply) -> Plan? {
   claim if result is some(plan) { answers(plan, sett, scarf, center) and is_near_largest(plan) }
-  claim if result is some(plan) { supply.is_enough_for(plan) }
+  claim if result is some(plan) { is_tried(plan) and supply.is_enough_for(plan) }
+
+  // It finds one whenever the stock covers a layout that's tried, so the limit causes no shortage.
+  claim every layout: Plan {
+    if answers(layout, sett, scarf, center) and is_tried(layout) and supply.is_enough_for(layout) {
+      result is some(plan) and is_within(5, off(plan), off(layout))
+    }
+  }
 
   search(sett, scarf, center, supply)
 }
@@ -63,6 +117,13 @@ pub fn fit_to_stock(sett: Sett, scarf: Scarf, center: Center, supply: Supply) ->
 // The layouts are gone through twice, since keeping 400 plans of a large scarf would take a
 // gigabyte.
 fn search(sett: Sett, scarf: Scarf, center: Center, supply: Supply?) -> Plan? {
+  claim every layout: Plan {
+    if (center != :last and is_choice(layout, sett, scarf, supply))
+        or (center != :first and is_choice(layout, sett.flipped(), scarf, supply)) {
+      result is some(plan) and is_within(5, off(plan), off(layout))
+    }
+  }
+
   var truest: Plan? = none
   if center != :last { find_truer(edit truest, sett, scarf, supply) }
   if center != :first { find_truer(edit truest, sett.flipped(), scarf, supply) }
@@ -71,6 +132,12 @@ fn search(sett: Sett, scarf: Scarf, center: Center, supply: Supply?) -> Plan? {
   least = shift(best.original, best.reduced)
   if center != :last { improve(edit best, sett, scarf, supply, least) }
   if center != :first { improve(edit best, sett.flipped(), scarf, supply, least) }
+  prove every layout: Plan {
+    if is_within(0, least.exact(), off(layout)) { is_within(5, off(best), off(layout)) }
+  } by {
+    carries_over(5, off(best), least.exact(), off(layout))
+  }
+
   best
 }
 
@@ -78,7 +145,7 @@ fn search(sett: Sett, scarf: Scarf, center: Center, supply: Supply?) -> Plan? {
 fn find_truer(edit truest: Plan?, sett: Sett, scarf: Scarf, supply: Supply?) {
   claim truest == old truest
     or (truest is some(plan) and plan.original == sett and plan.scarf == scarf)
-  claim truest == old truest or (truest is some(plan) and is_near_largest(plan))
+  claim truest == old truest or (truest is some(plan) and is_near_largest(plan) and is_tried(plan))
   claim if supply is none {
     (truest is none) == (old truest is none and not fits(sett, 0, scarf))
   }
@@ -87,14 +154,47 @@ fn find_truer(edit truest: Plan?, sett: Sett, scarf: Scarf, supply: Supply?) {
     truest == old truest or (truest is some(plan) and known.is_enough_for(plan))
   }
 
+  claim if old truest is some(rival) {
+    truest is some(plan) and is_within(0, off(plan), off(rival))
+  }
+
+  claim every layout: Plan {
+    if is_choice(layout, sett, scarf, supply) {
+      truest is some(plan) and is_within(0, off(plan), off(layout))
+    }
+  }
+
   largest = largest_scale(sett, scarf) else return
   var least = truest.map(plan => shift(plan.original, plan.reduced))
-  for step in 0..=steps {
+  spec before = truest
+  for step in 0..steps + 1 {
+    invariant (least is none) == (truest is none)
+    invariant if truest is some(plan) and least is some(known) { known.exact() == off(plan) }
+    invariant if before is some(rival) {
+      truest is some(plan) and is_within(0, off(plan), off(rival))
+    }
+
+    invariant every layout: Plan {
+      every earlier in 0..step {
+        if is_choice(layout, sett, scarf, supply) and is_at_step(layout, largest, earlier) {
+          truest is some(plan) and is_within(0, off(plan), off(layout))
+        }
+      }
+    }
+
     scale = scale_at(largest, step)
     moved = shift(sett, reduce(sett, scale, scarf.thinnest))
     if least is some(rival) and not moved.is_truer_than(rival) { continue }
     plan = fitting_plan(sett, scale, scarf)
     if supply is some(known) and not known.covers(plan) { continue }
+    prove every other: Plan {
+      if truest is some(rival) and is_within(0, off(rival), off(other)) {
+        is_within(0, off(plan), off(other))
+      }
+    } by {
+      if truest is some(rival) { carries_over(0, off(plan), off(rival), off(other)) }
+    }
+
     truest = plan
     least = moved
   }
@@ -104,8 +204,9 @@ fn find_truer(edit truest: Plan?, sett: Sett, scarf: Scarf, supply: Supply?) {
 // proportions are close to the truest.
 fn improve(edit best: Plan, sett: Sett, scarf: Scarf, supply: Supply?, truest: Shift) {
   claim best == old best or (best.original == sett and best.scarf == scarf)
-  claim best == old best or is_near_largest(best)
+  claim best == old best or (is_near_largest(best) and is_tried(best))
   claim if supply is some(known) { best == old best or known.is_enough_for(best) }
+  claim best == old best or is_within(5, off(best), truest.exact())
 
   largest = largest_scale(sett, scarf) else return
   for step in 0..=steps {

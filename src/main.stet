@@ -157,6 +157,11 @@ fn run(options: Options) {
       and (any requested_supply(_, _) returned requested { identical(given, requested) })
   }
 
+  // It's never over five points less true than a layout that was tried and that the stock covers.
+  claim before report.describe(printed, given, _) {
+    any sett.parse(_) returned read { fit.is_true_enough(printed, read, options.center, given) }
+  }
+
   // The plan that's printed is the one that was drawn, and it's printed only once that's saved.
   claim before report.describe(printed, _, _) {
     options.out is none or (last save_picture(_, drawn, _, _) returned _ and drawn == printed)

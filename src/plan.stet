@@ -60,6 +60,8 @@ pub fn plan_at(original: Sett, scale: Scale, scarf: Scarf) -> Plan? {
     plan.original == original and plan.scale == scale and plan.scarf == scarf
   }
 
+  claim if result is some(plan) { plan.reduced == reduce(original, scale, scarf.thinnest) }
+
   reduced = reduce(original, scale, scarf.thinnest)
   if threads_needed(reduced, scarf) > scarf.threads { return none }
   warp = wind(reduced, scarf.threads)
