@@ -31,9 +31,26 @@ pub fn worse_edge(plan: Plan) -> Edge { worse_end(plan.warp, plan) }
 
 pub fn weft_ends_well(plan: Plan) -> Bool { worse_end(plan.weft, plan) == :broad_stripe }
 
+spec fn is_same_sett(plan: Plan, other: Plan) -> Bool {
+  plan.original == other.original
+    and plan.reduced == other.reduced
+    and plan.scarf.thinnest == other.scarf.thinnest
+}
+
 // Returns, in order, each number of picks at which the plan's sett would have every stripe whole on
 // both sides, and two good ends that are equal.
 pub fn good_weft_lengths(plan: Plan) -> List<Threads> {
+  // Asking again for one of these gives such a weft, as long as it gives the same sett.
+  claim every picks in result {
+    every again: Plan {
+      if is_same_sett(again, plan) and again.scarf.picks == picks {
+        weft_ends_well(again)
+          and again.weft.shows_all_of(again.reduced)
+          and again.weft.runs[0] == again.weft.runs[again.weft.runs.size - 1]
+      }
+    }
+  }
+
   (center, fewest) = (plan.reduced.stripes[0].threads, span(plan.reduced))
   averages = averages_of(plan)
   var lengths = List<Threads>()

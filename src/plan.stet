@@ -26,7 +26,8 @@ pub type Plan {
   claim @warp.threads() == @scarf.threads
   claim @warp.follows(@reduced) and @warp.is_centered() and @warp.shows_all_of(@reduced)
   claim @weft.threads() == (@scarf.picks else @scarf.threads)
-  claim @weft.follows(@reduced) and @weft.is_centered()
+  claim @weft.follows(@reduced) and @weft.is_centered() and @weft.has_ends_of(@reduced)
+  claim if @weft.threads() >= span(@reduced) { @weft.shows_all_of(@reduced) }
   claim if @weft.threads() >= @warp.threads() { @weft.shows_all_of(@reduced) }
   claim @warp.turns_at_pivots(@reduced) and @weft.turns_at_pivots(@reduced)
   claim @scarf.repeats * @reduced.repeat() <= @scarf.threads

@@ -54,6 +54,36 @@ spec fn is_whole(run: Run, sett: Sett, stripe: Int) -> Bool {
     and run.threads == sett.stripes[stripe].threads
 }
 
+// A run, for claims, whose numbers have no limit.
+pub spec data End { stripe: Int, threads: Int }
+
+pub spec fn Run.as_end(self) -> End { End { stripe: @stripe, threads: @threads } }
+
+// Where a side of this many threads ends.
+pub spec fn end_of(sett: Sett, room: Int) -> End { end_from(sett, 1, room) }
+
+// The same, if it has `room` threads left on coming to the stripe that's `steps` from the center.
+spec fn end_from(sett: Sett, steps: Int, room: Int) -> End {
+  decreases room
+
+  stripe = stripe_at(sett.stripes.size, Size.of(steps) else 0)
+  whole = sett.stripes[stripe].threads
+  if room <= whole {
+    End { stripe, threads: room }
+  } else {
+    end_from(sett, steps + 1, room - whole)
+  }
+}
+
+// Each end is where going out from the center leads.
+pub spec fn Winding.has_ends_of(self, sett: Sett) -> Bool {
+  sides = @threads() - sett.stripes[0].threads
+  if sides >= 2 {
+    @runs[0].as_end() == end_of(sett, sides / 2)
+      and @runs[@runs.size - 1].as_end() == end_of(sett, sides - sides / 2)
+  }
+}
+
 // Returns the fewest threads that show every stripe whole on both sides of the center.
 pub fn span(sett: Sett) -> Int { sett.repeat() + sett.stripes[sett.stripes.size - 1].threads }
 
@@ -62,6 +92,7 @@ pub fn wind(sett: Sett, threads: Threads) -> Winding {
   claim result.follows(sett)
   claim result.turns_at_pivots(sett)
   claim result.is_centered()
+  claim result.has_ends_of(sett)
   claim if span(sett) <= threads { result.shows_all_of(sett) }
 
   middle = Run { stripe: 0, threads: min(sett.stripes[0].threads, threads) }
@@ -100,8 +131,18 @@ fn fan_out(sett: Sett, room: Size) -> List<Run> {
       and every stripe in 1..sett.stripes.size { is_whole(result[stripe - 1], sett, stripe) }
   }
 
+  claim if result.last() is some(last) { last.as_end() == end_of(sett, room) }
+
   var runs = List<Run>(), remaining = room
   while remaining > 0 {
+    invariant if remaining > 0 {
+      end_of(sett, room) == end_from(sett, runs.size + 1, remaining)
+    }
+
+    invariant if remaining == 0 and runs.last() is some(last) {
+      last.as_end() == end_of(sett, room)
+    }
+
     invariant every at, run in runs {
       is_whole(run, sett, run.stripe) or (at == runs.size - 1 and remaining == 0)
     }
@@ -126,9 +167,27 @@ fn fan_out(sett: Sett, room: Size) -> List<Run> {
 
 // Returns the run that a side ends in, for each number of threads on that side from 1 to `room`.
 pub fn last_runs(sett: Sett, room: Size) -> List<Run> {
+  claim result.size == room
+  claim every at, run in result { run.as_end() == end_of(sett, at + 1) }
+
   var runs = List<Run>()
-  for run in fan_out(sett, room) {
-    for threads in 1..=run.threads { runs.push(Run { stripe: run.stripe, threads }) }
+  side = fan_out(sett, room)
+  for at, run in side {
+    invariant runs.size == side[..at].sum(before => before.threads)
+    invariant every index, known in runs { known.as_end() == end_of(sett, index + 1) }
+    invariant if at < side.size {
+      every size in runs.size + 1..room + 1 {
+        end_of(sett, size) == end_from(sett, at + 1, size - runs.size)
+      }
+    }
+
+    spec start = runs.size
+    for threads in 1..run.threads + 1 {
+      invariant runs.size == start + threads - 1
+      invariant every index, known in runs { known.as_end() == end_of(sett, index + 1) }
+
+      runs.push(Run { stripe: run.stripe, threads })
+    }
   }
 
   runs
