@@ -135,6 +135,7 @@ fn fan_out(sett: Sett, room: Size) -> List<Run> {
 
   var runs = List<Run>(), remaining = room
   while remaining > 0 {
+    invariant remaining >= 0 and runs.sum(run => run.threads) + remaining == room
     invariant if remaining > 0 {
       end_of(sett, room) == end_from(sett, runs.size + 1, remaining)
     }
