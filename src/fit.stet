@@ -71,7 +71,7 @@ spec fn is_at_step(layout: Plan, largest: Scale, step: Step) -> Bool {
     and plan_at(layout.original, layout.scale, layout.scarf) == layout
 }
 
-// The layout is tried for this sett's first pivot, and any stock covers it.
+// The layout is tried for this sett's first pivot, and the stock covers it, if there is one.
 spec fn is_choice(layout: Plan, sett: Sett, scarf: Scarf, supply: Supply?) -> Bool {
   layout.original == sett
     and layout.scarf == scarf
@@ -168,6 +168,8 @@ fn find_truer(edit truest: Plan?, sett: Sett, scarf: Scarf, supply: Supply?) {
   var least = truest.map(plan => shift(plan.original, plan.reduced))
   spec before = truest
   for step in 0..steps + 1 {
+    // The prover can find this one, but only by a long search.
+    invariant truest == before or (truest is some(plan) and is_tried(plan))
     invariant (least is none) == (truest is none)
     invariant if truest is some(plan) and least is some(known) { known.exact() == off(plan) }
     invariant if before is some(rival) {

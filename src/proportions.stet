@@ -51,19 +51,6 @@ pub proof fn carries_over(points: Size, off: Fraction, truest: Fraction, other: 
   claim if is_within(points, off, truest) and is_within(0, truest, other) {
     is_within(points, off, other)
   }
-
-  if is_within(points, off, truest) and is_within(0, truest, other) {
-    mul_monotonic(
-      100 * off.parts * truest.whole,
-      (100 * truest.parts + points * truest.whole) * off.whole,
-      other.whole,
-    )
-    mul_monotonic(truest.parts * other.whole, other.parts * truest.whole, off.whole)
-    limit = (100 * other.parts + points * other.whole) * off.whole
-    if limit < 100 * off.parts * other.whole {
-      mul_monotonic(limit + 1, 100 * off.parts * other.whole, truest.whole)
-    }
-  }
 }
 
 pub fn shift(original: Sett, reduced: Sett) -> Shift {

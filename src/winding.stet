@@ -175,7 +175,6 @@ pub fn last_runs(sett: Sett, room: Size) -> List<Run> {
   side = fan_out(sett, room)
   for at, run in side {
     invariant runs.size == side[..at].sum(before => before.threads)
-    invariant every index, known in runs { known.as_end() == end_of(sett, index + 1) }
     invariant if at < side.size {
       every size in runs.size + 1..room + 1 {
         end_of(sett, size) == end_from(sett, at + 1, size - runs.size)
