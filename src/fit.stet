@@ -165,11 +165,21 @@ fn find_truer(edit truest: Plan?, sett: Sett, scarf: Scarf, supply: Supply?) {
   }
 
   largest = largest_scale(sett, scarf) else return
+
+  // There's only one largest scale, so the loop comes to every layout that counts as tried.
+  prove every other: Scale {
+    if is_largest(other, sett, scarf) { other == largest }
+  }
+
+  prove every layout: Plan {
+    if is_choice(layout, sett, scarf, supply) {
+      any step: Step { is_at_step(layout, largest, step) }
+    }
+  }
+
   var least = truest.map(plan => shift(plan.original, plan.reduced))
   spec before = truest
   for step in 0..steps + 1 {
-    // The prover can find this one, but only by a long search.
-    invariant truest == before or (truest is some(plan) and is_tried(plan))
     invariant (least is none) == (truest is none)
     invariant if truest is some(plan) and least is some(known) { known.exact() == off(plan) }
     invariant if before is some(rival) {
@@ -197,6 +207,8 @@ fn find_truer(edit truest: Plan?, sett: Sett, scarf: Scarf, supply: Supply?) {
       if truest is some(rival) { carries_over(0, off(plan), off(rival), off(other)) }
     }
 
+    // This names the step for the prover, which saves it a long search.
+    prove is_at_step(plan, largest, step) and is_tried(plan)
     truest = plan
     least = moved
   }
