@@ -199,11 +199,14 @@ fn find_truer(edit truest: Plan?, sett: Sett, scarf: Scarf, supply: Supply?) {
     if least is some(rival) and not moved.is_truer_than(rival) { continue }
     plan = fitting_plan(sett, scale, scarf)
     if supply is some(known) and not known.covers(plan) { continue }
+
+    // The new plan is truer than the last, and so than all that the last was as true as.
     prove every other: Plan {
       if truest is some(rival) and is_within(0, off(rival), off(other)) {
         is_within(0, off(plan), off(other))
       }
     } by {
+      // Being as true is transitive.
       if truest is some(rival) { carries_over(0, off(plan), off(rival), off(other)) }
     }
 
