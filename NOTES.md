@@ -18,6 +18,8 @@ None.
 9. If I ask again for a number of picks that the remark named, and get the same sett, the weft ends
    well.
 10. A picture that's refused leaves nothing on my disk.
+11. With `--pairs`, every count in the sett is even. So is every stripe of the warp and the weft,
+    except perhaps the two outermost, which are equal. All the rules above hold in pairs too.
 
 ## Other rules that a user would notice
 - Only mirrored setts are read. They need two stripes or more, and neighbors need different yarns.
@@ -26,7 +28,8 @@ None.
 - A yarn's code is one or more letters, in either case. Lengths are in inches and yards only.
 - `--width`, `--length` and `--epi` take up to three decimals. `--stock` and `--waste` take none.
 - A count, the width and the length are each at most 100,000 threads.
-- A sett is never enlarged, and a stripe that's already below `--thinnest` is left as it is.
+- A sett is never enlarged, and a stripe that's already below `--thinnest` is left as it is. The one
+  exception is that with `--pairs` an odd count may grow by one thread.
 - A scarf that can't hold every stripe at its thinnest is refused, with the width that would do.
 - The fit tries about 200 scales for each pivot, from the largest that fits down to two thirds of
   that. It stops there even for the stock's sake. A much smaller sett is my decision, by `--repeats`.
@@ -41,7 +44,8 @@ None.
   half. If no layout within the five points has good edges, the best one is printed with a remark.
 - An edge may cut a stripe, beyond a whole copy of each, and `--thinnest` is about whole stripes. So
   `K4 R24 K24 Y4` on 16 threads has 1 thread of K24 at each edge, and 2 of each Y4.
-- Counts may be odd. If the two sides can't be equal, the right one has the extra thread.
+- Without `--pairs`, counts may be odd. If the two sides can't be equal, the right one has the extra
+  thread.
 - The stock is the yards on hand of each yarn. If it doesn't cover the best plan, the choice is made
   again among the tried layouts that it covers, measuring from the truest of those, and printed with
   a remark. If it covers none, the best plan is printed with its shortages.
@@ -50,10 +54,29 @@ None.
 - Otherwise the weft's ends are judged as the warp's edges are. If either isn't good, a remark names
   the nearest shorter and longer wefts, if there are any, that have good and equal ends, every stripe
   whole on both sides and at most 100,000 picks. The exit code is the same.
-- A width or a length is rounded to the nearest thread. Nothing is added for draw-in, shrinkage in
-  the wash or floating selvedges.
+- A width or a length is rounded to the nearest thread, or pair. Nothing is added for draw-in,
+  shrinkage in the wash or floating selvedges.
 - `--stock` or `--color` for a yarn that isn't in the sett, or twice for one yarn, is refused.
 - A color's transparency is ignored. At `--zoom 1` the picture has the exact colors, with no shading.
 - The picture is saved whole or not at all, and only to a file. If it can't be, no plan is printed.
 - A picture of more than 200,000,000 pixels is refused with exit code 2, before anything is written
   or printed. The message names the largest zoom that would do, or says that none would.
+
+With `--pairs`:
+- Each count is the even number nearest its share, and a share that's exactly odd goes up. None goes
+  below `--thinnest` or its own count, whichever is less, rounded up to even. "thin line kept" marks
+  a stripe that this floor held above its rounded share.
+- The Was column and the proportions refer to the sett as it was entered, so a sett with an odd
+  count is never unchanged.
+- A width or a length that's exactly an odd number of threads goes up, and the limits apply after
+  that. An odd `--threads` is refused with exit code 2, even if it's too narrow as well.
+- Only layouts in pairs are tried, also for the stock. The largest scale, the five points and the
+  width that's named for a scarf that's too narrow are all measured among those.
+- In judging a broad stripe, an odd `--thinnest` counts as the next even number, and a stripe that
+  grew hasn't been reduced.
+- The two sides match exactly, even if that leaves an odd stripe at each edge, which gets a remark.
+  Even edges are worth as much to the fit as equal sides are without `--pairs`.
+- The winding list has a Pairs column, where 7 threads are `3+1` and one is `0+1`.
+- An odd end doesn't make a weft end poorly, but a length that's named as ending well has even ends.
+  An odd first stripe gets a remark, after any other. Neither remark on odd stripes changes the exit
+  code.
