@@ -195,7 +195,7 @@ fn find_truer(edit truest: Plan?, sett: Sett, scarf: Scarf, supply: Supply?) {
     }
 
     scale = scale_at(largest, step)
-    moved = shift(sett, reduce(sett, scale, scarf.thinnest))
+    moved = shift(sett, reduce(sett, scale, scarf.thinnest, scarf.unit))
     if least is some(rival) and not moved.is_truer_than(rival) { continue }
     plan = fitting_plan(sett, scale, scarf)
     if supply is some(known) and not known.covers(plan) { continue }
@@ -294,5 +294,5 @@ fn largest_scale(sett: Sett, scarf: Scarf) -> Scale? {
 fn threads_at(sett: Sett, scale: Scale, scarf: Scarf) -> Int {
   claim result == room_for(sett, scale, scarf)
 
-  threads_needed(reduce(sett, scale, scarf.thinnest), scarf)
+  threads_needed(reduce(sett, scale, scarf.thinnest, scarf.unit), scarf)
 }

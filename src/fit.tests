@@ -63,6 +63,14 @@ test "a scarf is refused only if the thinnest stripes don't fit" (
   expect needed <= threads
 }
 
+test "in pairs, a scarf has to hold the thinnest stripes in pairs" {
+  scarf = Scarf { threads: 24, thinnest: 3, unit: :pair }
+  expect fitted("W1 B25 G13 R3", scarf) == "R/4 G4 B4 W/2"
+  expect fitted("W1 B25 G13 R3", Scarf { ..scarf, threads: 22 }) fails TooNarrow {
+    threads_needed: 24,
+  }
+}
+
 test "the stock can decide which pivot is in the center" {
   // The center's yarn has 120 of the 200 ends, and takes 484 yards to the other's 384.
   (original, scarf) = (parse("K/40 R/40"), Scarf { threads: 200, picks: 1200 })

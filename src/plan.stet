@@ -2,6 +2,7 @@
 // plan keeps the rules, so the search in fit.stet is free to prefer any of them.
 import ./scale { Scale, is_in_proportion, is_reduction, reduce, share }
 import ./sett { Sett, Threads }
+import ./unit { Unit }
 import ./winding { Winding, span, wind }
 
 pub data Scarf {
@@ -9,7 +10,8 @@ pub data Scarf {
   picks: Threads? = none,  // weft threads, if the length is known
   repeats: Threads = 1,    // the fewest whole repeats to have across it
   thinnest: Threads = 2,   // no stripe is reduced below this
-}
+  unit: Unit = :single,    // what the stripes are counted in
+} where unit == :single or (threads % 2 == 0 and (picks else threads) % 2 == 0)
 
 // Both setts are listed from the center outward. If the length isn't known, the weft makes a
 // square.
@@ -21,8 +23,8 @@ pub type Plan {
   pub readonly warp: Winding,
   pub readonly weft: Winding,
 }
-  claim is_reduction(@original, @reduced)
-  claim is_in_proportion(@original, @reduced, @scale, @scarf.thinnest)
+  claim is_reduction(@original, @reduced, @scarf.unit)
+  claim is_in_proportion(@original, @reduced, @scale, @scarf.thinnest, @scarf.unit)
   claim @warp.threads() == @scarf.threads
   claim @warp.follows(@reduced) and @warp.is_centered() and @warp.shows_all_of(@reduced)
   claim @weft.threads() == (@scarf.picks else @scarf.threads)
@@ -35,9 +37,9 @@ pub type Plan {
 // The threads that a sett takes at this scale, with its first pivot in the center: enough for
 // every other stripe to be on both sides of that, and enough for the repeats.
 pub spec fn room_for(sett: Sett, scale: Int, scarf: Scarf) -> Int {
-  center = share(sett.stripes[0], scale, scarf.thinnest)
-  outer = share(sett.stripes[sett.stripes.size - 1], scale, scarf.thinnest)
-  side = sett.stripes.sum(stripe => share(stripe, scale, scarf.thinnest)) - center
+  center = share(sett.stripes[0], scale, scarf.thinnest, scarf.unit)
+  outer = share(sett.stripes[sett.stripes.size - 1], scale, scarf.thinnest, scarf.unit)
+  side = sett.stripes.sum(stripe => share(stripe, scale, scarf.thinnest, scarf.unit)) - center
   max(center + 2 * side, scarf.repeats * (center + 2 * side - outer))
 }
 
@@ -61,9 +63,11 @@ pub fn plan_at(original: Sett, scale: Scale, scarf: Scarf) -> Plan? {
     plan.original == original and plan.scale == scale and plan.scarf == scarf
   }
 
-  claim if result is some(plan) { plan.reduced == reduce(original, scale, scarf.thinnest) }
+  claim if result is some(plan) {
+    plan.reduced == reduce(original, scale, scarf.thinnest, scarf.unit)
+  }
 
-  reduced = reduce(original, scale, scarf.thinnest)
+  reduced = reduce(original, scale, scarf.thinnest, scarf.unit)
   if threads_needed(reduced, scarf) > scarf.threads { return none }
   warp = wind(reduced, scarf.threads)
   weft = wind(reduced, scarf.picks else scarf.threads)

@@ -33,7 +33,7 @@ fn stripe_table(plan: Plan) -> Text {
   var rows: List<List<Text>> = [["Yarn", "Was", "Now"]]
   for at, before in plan.original.stripes {
     after = plan.reduced.stripes[at]
-    is_held = after.threads > scale.rounded(before.threads, plan.scale)
+    is_held = after.threads > scale.rounded(before.threads, plan.scale, plan.scarf.unit)
     note = if is_held { "thin line kept" } else { "" }
     rows.push([before.yarn, "{before.threads}", "{after.threads}", note])
   }

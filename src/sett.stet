@@ -69,6 +69,10 @@ fn read_threads(count: Str) -> Threads? { Threads.of(try count.to_int()) }
 
 pub fn Sett.is_pivot(self, stripe: Int) -> Bool { stripe == 0 or stripe == @stripes.size - 1 }
 
+pub spec fn Sett.is_in_pairs(self) -> Bool {
+  every stripe in @stripes { stripe.threads % 2 == 0 }
+}
+
 // Returns the same tartan, listed from its other pivot.
 pub fn Sett.flipped(self) -> Sett { Sett { stripes: @stripes.reversed() } }
 
