@@ -8,6 +8,7 @@ import ./palette
 import ./plan { Plan, Scarf }
 import ./report
 import ./sett { Sett, Threads, max_threads }
+import ./unit { Unit }
 import ./weave
 import ./yardage { Supply, Waste, Yards }
 
@@ -25,6 +26,7 @@ data Options {
   repeats: Threads = 1,          // fit at least N whole repeats across the scarf
   thinnest: Threads = 2,         // reduce no stripe below N threads
   center: fit.Center = :either,  // the pivot to put in the middle
+  pairs: Bool,                   // plan in pairs of threads, so that stripes are even
   out: cli.File?,                // save a picture of the cloth, as PPM
   zoom: weave.Zoom = 4,          // pixels for each thread
   color: List<(Text, Color)>,    // a yarn's color, as in R=#b02030 or B=navy
@@ -50,20 +52,28 @@ data ShortOfYarn {}
 data Misuse { message: LogLine }
 
 fn requested_scarf(options: Options) -> Scarf {
+  unit: Unit = if options.pairs { :pair } else { :single }
   threads = match (options.threads, options.width) {
     (some(count), none) => count
-    (none, some(width)) => to_threads("--width", width, options.epi)
+    (none, some(width)) => to_threads("--width", width, options.epi, unit)
     else => fail Misuse { message: "give either --threads or --width" }
   }
 
-  var scarf = Scarf { threads, repeats: options.repeats, thinnest: options.thinnest }
-  if options.length is some(length) { scarf.picks = to_threads("--length", length, options.epi) }
+  if options.pairs and threads % 2 != 0 {
+    fail Misuse { message: "--threads must be even with --pairs" }
+  }
+
+  var scarf = Scarf { threads, repeats: options.repeats, thinnest: options.thinnest, unit }
+  if options.length is some(length) {
+    scarf.picks = to_threads("--length", length, options.epi, unit)
+  }
+
   scarf
 }
 
-fn to_threads(option: Literal, inches: Inches, epi: Density?) -> Threads {
+fn to_threads(option: Literal, inches: Inches, epi: Density?, unit: Unit) -> Threads {
   density = epi else fail Misuse { message: "{option} needs --epi" }
-  measure.threads_in(inches, density)
+  measure.threads_in(inches, density, unit)
     else fail Misuse { message: "{option} should come to between 1 and {max_threads} threads" }
 }
 
@@ -135,15 +145,22 @@ fn save_picture(path: Path, chosen: Plan, dyes: Map<Text, Color>, zoom: weave.Zo
 // The scarf has the size and the limits that the options give.
 spec fn is_requested(scarf: Scarf, options: Options) -> Bool {
   (if options.threads is some(count) { scarf.threads == count })
-    and (if options.width is some(width) { is_measured(scarf.threads, width, options.epi) })
+    and (if options.width is some(width) {
+      is_measured(scarf.threads, width, options.epi, scarf.unit)
+    })
     and (scarf.picks is none) == (options.length is none)
-    and (if options.length is some(length) { is_measured(scarf.picks, length, options.epi) })
+    and (if options.length is some(length) {
+      is_measured(scarf.picks, length, options.epi, scarf.unit)
+    })
     and scarf.repeats == options.repeats
     and scarf.thinnest == options.thinnest
+    and (scarf.unit == :pair) == options.pairs
 }
 
-spec fn is_measured(threads: Threads?, inches: Inches, epi: Density?) -> Bool {
-  threads is some(count) and epi is some(density) and measure.is_nearest(count, inches, density)
+spec fn is_measured(threads: Threads?, inches: Inches, epi: Density?, unit: Unit) -> Bool {
+  threads is some(count)
+    and epi is some(density)
+    and measure.is_nearest(count, inches, density, unit)
 }
 
 fn run(options: Options) {

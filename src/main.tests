@@ -331,6 +331,72 @@ test "a layout that was changed to suit the stock says so" with scenarios {
   })
 }
 
+test "in pairs, an odd count grows by a thread, and is compared as it was entered" with scenarios {
+  with_tool(() => {
+    ran = run_command("W1 B25 G13 R3 --width 5.05 --pairs --center first --epi 20")
+    expect ran.exit_code == 0
+    expect ran.stdout.starts_with("""
+      Sett, from the center out: W/2 B26 G14 R/4
+      Yarn    Was  Now
+      W         1    2
+      B        25   26
+      G        13   14
+      R         3    4
+      Repeat   80   86
+
+      The scarf is 1.19 repeats wide, and its proportions are off by 2.0%.
+      The edges fall in a broad stripe.
+      The two sides match exactly.
+
+      Warp: 102 threads, from left to right
+      """)
+  })
+}
+
+test "in pairs, a thin line is kept at an even count" with scenarios {
+  with_tool(() => {
+    expect run_command("B48 K4 G30 Y2 R8 --threads 90 --pairs --thinnest 3").stdout.starts_with("""
+      Sett, from the center out: B/24 K4 G14 Y2 R/4
+      Yarn    Was  Now
+      B        48   24
+      K         4    4  thin line kept
+      G        30   14
+      Y         2    2  thin line kept
+      R         8    4
+      Repeat  128   68
+
+      The scarf is 1.32 repeats wide, and its proportions are off by 8.3%.
+      """)
+  })
+}
+
+test "in pairs, a width that's odd, too narrow or out of range is refused" with scenarios {
+  with_tool(() => {
+    expect run_command("K4 R24 K24 Y4 --threads {each(1, 101)} --pairs")
+      == refusal("--threads must be even with --pairs")
+    expect run_command("W1 B25 G13 R3 --threads 22 --pairs --thinnest 3")
+      == refusal("keeping every stripe takes at least 24 threads")
+    expect run_command("K4 R6 --width 0.099 --epi 10 --pairs")
+      == refusal("--width should come to between 1 and 100000 threads")
+  })
+}
+
+test "in pairs, the limits apply to the length once it's even" with scenarios {
+  with_tool(() => {
+    scarf = "K400 R600 -t 2000 --epi 10 --pairs"
+    expect run_command("{scarf} --length 10000.099").stdout.contains("Weft: 100000 picks")
+    expect run_command("{scarf} --length 0.1").stdout.contains("Weft: 2 picks")
+    expect run_command("{scarf} --length {each("0.099", "10000.1")}")
+      == refusal("--length should come to between 1 and 100000 threads")
+  })
+}
+
+test "the help shows --pairs, which takes no value" with scenarios {
+  with_tool(() => {
+    expect run_command("--help").stdout.contains("\n  --pairs             plan in pairs of threads")
+  })
+}
+
 type ExtraThreads = Int where 0 <= it <= 300
 
 // Returns the yarn and the count on each line of the printed winding list.
