@@ -1,5 +1,6 @@
 import ./samples { SmallCounts, sett_of }
 import ./sett { parse }
+import ./unit { Unit }
 import ./yardage
 
 type Width = Int where 1 <= it <= 400
@@ -160,7 +161,9 @@ test "the choice is the model's" (
   thinnest: Few,
   center: Center,
 ) {
-  (original, scarf) = (sett_of(counts), Scarf { threads, repeats, thinnest })
+  unit = each(Unit.all)
+  original = sett_of(counts)
+  scarf = Scarf { threads: unit.at_least(threads), repeats, thinnest, unit }
   expected = model_choice(tried_layouts(original, scarf, center)) else return
   expect fit(original, scarf, center) == expected
 }
@@ -168,7 +171,8 @@ test "the choice is the model's" (
 // Generated setts seldom have the thin lines that bring the limit into play.
 test "the choice is the model's for a real tartan, whatever limits the red" {
   original = parse("R72 B8 K12 Y2 K4 W4 K4 G16 R8 K4 R4 W2")
-  (scarf, center) = (Scarf { threads: each(80, 96, 104, 114), picks: 120 }, each(Center.all))
+  scarf = Scarf { threads: each(80, 96, 104, 114), picks: 120, unit: each(Unit.all) }
+  center = each(Center.all)
   layouts = tried_layouts(original, scarf, center)
   expect fit(original, scarf, center) == model_choice(layouts)
 
@@ -192,7 +196,9 @@ test "a stock that's just enough for one of the layouts gets the best that it co
   step: Step,
   is_on_last: Bool,
 ) {
-  (original, scarf) = (sett_of(counts), Scarf { threads, picks })
+  unit = each(Unit.all)
+  original = sett_of(counts)
+  scarf = Scarf { threads: unit.at_least(threads), picks: unit.at_least(picks), unit }
   centered = if is_on_last { original.flipped() } else { original }
   top = top_scale(centered, scarf)
   layout = plan_at(centered, top - top * step / 600, scarf) else return
@@ -214,7 +220,9 @@ test "a larger layout is passed over only for something that's gained" (
   step: Step,
   is_on_last: Bool,
 ) {
-  (original, scarf) = (sett_of(counts), Scarf { threads, repeats, thinnest })
+  unit = each(Unit.all)
+  original = sett_of(counts)
+  scarf = Scarf { threads: unit.at_least(threads), repeats, thinnest, unit }
   centered = if is_on_last { original.flipped() } else { original }
   top = top_scale(centered, scarf)
   layout = plan_at(centered, top - top * each(0, step) / 600, scarf) else return
@@ -227,10 +235,9 @@ test "a larger layout is passed over only for something that's gained" (
   if looks.worse_edge(chosen) != looks.worse_edge(layout) { return }
   if layout.reduced == layout.original { expect chosen.reduced == chosen.original }
 
-  // Each 1% of truer proportions is worth 4% of the repeat, and so is having equal sides.
+  // Each 1% of truer proportions is worth 4% of the repeat, and so are equal sides or even edges.
+  is_uneven = looks.has_odd_thread(layout) or looks.has_odd_edges(layout)
   lost = 1.0 - F64(chosen.reduced.repeat()) / F64(layout.reduced.repeat())
-  gained = looks.distortion(layout)
-    - looks.distortion(chosen)
-    + if looks.has_odd_thread(layout) { 0.01 } else { 0.0 }
+  gained = looks.distortion(layout) - looks.distortion(chosen) + if is_uneven { 0.01 } else { 0.0 }
   if lost > 0.0 { expect lost <= 4.0 * gained }
 }

@@ -35,6 +35,7 @@ spec fn is_same_sett(plan: Plan, other: Plan) -> Bool {
   plan.original == other.original
     and plan.reduced == other.reduced
     and plan.scarf.thinnest == other.scarf.thinnest
+    and plan.scarf.unit == other.scarf.unit
 }
 
 // Returns, in order, each number of picks at which the plan's sett would have every stripe whole on
@@ -80,7 +81,8 @@ fn edge_at(run: Run, plan: Plan, averages: Averages) -> Edge {
 // that only used to be. Average width isn't enough there, since in a flattened sett all have it.
 fn is_broad(plan: Plan, stripe: Size, averages: Averages) -> Bool {
   (was, now) = (plan.original.stripes[stripe].threads, plan.reduced.stripes[stripe].threads)
-  (now == was or now > plan.scarf.thinnest) and was >= averages.was and now >= averages.now
+  thinnest = plan.scarf.unit.at_least(plan.scarf.thinnest)
+  (now >= was or now > thinnest) and was >= averages.was and now >= averages.now
 }
 
 fn averages_of(plan: Plan) -> Averages {
@@ -93,7 +95,7 @@ fn average_width(sett: Sett) -> Int {
 
 // Shrinking is counted by its logarithm, so that only the ratio of two plans' sizes matters.
 fn cost(plan: Plan) -> F64 {
-  unevenness = if has_odd_thread(plan) { odd_thread_cost } else { 0.0 }
+  unevenness = if has_odd_thread(plan) or has_odd_edges(plan) { odd_thread_cost } else { 0.0 }
   distortion(plan) - shrink_cost * F64(plan.reduced.repeat()).ln() + unevenness
 }
 
@@ -101,6 +103,9 @@ fn cost(plan: Plan) -> F64 {
 pub fn has_odd_thread(plan: Plan) -> Bool {
   (plan.scarf.threads - plan.reduced.stripes[0].threads) % 2 != 0
 }
+
+// Whether each edge has a single thread left over from the pairs.
+pub fn has_odd_edges(plan: Plan) -> Bool { plan.scarf.unit.splits(plan.warp.runs[0].threads) }
 
 // Returns the share of the repeat, from 0 to 1, that reducing has moved from one stripe to another.
 pub fn distortion(plan: Plan) -> F64 {

@@ -59,7 +59,7 @@ fn requested_scarf(options: Options) -> Scarf {
     else => fail Misuse { message: "give either --threads or --width" }
   }
 
-  if options.pairs and threads % 2 != 0 {
+  if unit.splits(threads) {
     fail Misuse { message: "--threads must be even with --pairs" }
   }
 

@@ -370,6 +370,36 @@ test "in pairs, a thin line is kept at an even count" with scenarios {
   })
 }
 
+test "odd edges are pointed out, but only in pairs" with scenarios {
+  with_tool(() => {
+    odd = run_command("K4 R24 K24 Y4 --threads 60 --pairs --center first")
+    expect odd.exit_code == 0
+    expect odd.stdout.starts_with("Sett, from the center out: K/2 R10 K10 Y/2\n")
+    expect odd.stdout.contains("""
+      The scarf is 1.36 repeats wide, and its proportions are off by 1.4%.
+      The edges fall in a broad stripe.
+      The two sides match exactly.
+      Each edge has a single thread left over from the pairs.
+
+      Warp: 60 threads, from left to right
+      """)
+    expect run_command("K4 R6 Y2 -t 26 --pairs --center first").stdout.contains("left over")
+    expect not run_command("K4 R6 Y2 -t 26 --center first").stdout.contains("left over")
+  })
+}
+
+test "README's scarf has no odd stripe in pairs" with scenarios {
+  with_tool(() => {
+    stewart = run_command("{stewart_sett} --width 8 --pairs --epi 20").stdout
+    expect stewart.starts_with(
+      "Sett, from the center out: R/44 B4 K8 Y2 K2 W2 K2 G10 R4 K2 R2 W/2\n"
+    )
+    expect stewart.contains(
+      "off by 5.4%.\nThe edges fall in a broad stripe.\nThe two sides match exactly.\n\nWarp: 160 "
+    )
+  })
+}
+
 test "in pairs, a width that's odd, too narrow or out of range is refused" with scenarios {
   with_tool(() => {
     expect run_command("K4 R24 K24 Y4 --threads {each(1, 101)} --pairs")

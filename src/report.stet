@@ -56,6 +56,8 @@ fn layout(plan: Plan) -> Text {
 
   symmetry = if looks.has_odd_thread(plan) {
     "The right side has one thread more than the left."
+  } else if looks.has_odd_edges(plan) {
+    "The two sides match exactly.\nEach edge has a single thread left over from the pairs."
   } else {
     "The two sides match exactly."
   }

@@ -23,6 +23,9 @@ pub fn Unit.at_least(self, threads: Threads) -> Threads {
   }
 }
 
+// Whether this many threads would leave one over from a pair.
+pub fn Unit.splits(self, threads: Threads) -> Bool { self == :pair and threads % 2 != 0 }
+
 test "an exactly odd number goes up to the next pair, and anything less goes down" {
   expect Unit.pair.nearest(each(3_000_000, 4_000_000, 4_999_999)) == 4
   expect Unit.pair.nearest(999_999) == 0
