@@ -388,6 +388,50 @@ test "odd edges are pointed out, but only in pairs" with scenarios {
   })
 }
 
+test "in pairs, the winding list counts the trips" with scenarios {
+  with_tool(() => {
+    expect run_command("K4 R24 K24 Y4 --threads 60 --pairs --center first").stdout.ends_with("""
+      Warp: 60 threads, from left to right
+      Yarn  Wind  Pairs  Total
+      K        7    3+1      7  cut from 10
+      Y        2      1      9  pivot
+      K       10      5     19
+      R       10      5     29
+      K        2      1     31  center
+      R       10      5     41
+      K       10      5     51
+      Y        2      1     53  pivot
+      K        7    3+1     60  cut from 10
+
+      """)
+  })
+}
+
+test "the stock chooses among layouts in pairs, and one thread alone is 0+1" with scenarios {
+  with_tool(() => {
+    ran = run_command(
+      "K4 R24 K24 Y4 --threads 80 --pairs --center first --length 10 --epi 12 --stock R=38"
+    )
+    expect ran.exit_code == 0
+    expect ran.stdout.starts_with(
+      "The best-looking layout needs more yarn than you have, so here is one that doesn't.\n\n"
+        + "Sett, from the center out: K/2 R12 K12 Y/2\n"
+    )
+    expect ran.stdout.contains("""
+      Yarn  Wind  Pairs  Total
+      R        1    0+1      1  cut from 12
+      K       12      6     13
+      """)
+    expect ran.stdout.ends_with("""
+      Yarn  Ends  Picks  Yards  Stock
+      K       50     54     60      ?
+      R       26     62     38     38
+      Y        4      4      5      ?
+
+      """)
+  })
+}
+
 test "README's scarf has no odd stripe in pairs" with scenarios {
   with_tool(() => {
     stewart = run_command("{stewart_sett} --width 8 --pairs --epi 20").stdout

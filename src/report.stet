@@ -5,6 +5,7 @@ import ./looks
 import ./plan { Plan }
 import ./scale
 import ./sett { Sett }
+import ./unit { Unit }
 import ./winding { Winding, span }
 import ./yardage { Supply, needs, take_up_percent }
 
@@ -20,7 +21,7 @@ pub fn describe(plan: Plan, supply: Supply?, is_changed_for_stock: Bool) -> Text
   var sections: List<Text> = [
     stripe_table(plan),
     layout(plan),
-    winding_list(plan.reduced, plan.warp),
+    winding_list(plan.reduced, plan.warp, plan.scarf.unit),
   ]
   if plan.scarf.picks is some(picks) { sections.push(weft_order(plan, picks)) }
   if supply is some(known) { sections.push(yarn_table(plan, known)) }
@@ -71,8 +72,13 @@ fn layout(plan: Plan) -> Text {
 }
 
 // Lists the warp a stripe to a line, with a running total to check the count against.
-fn winding_list(sett: Sett, warp: Winding) -> Text {
-  var rows: List<List<Text>> = [["Yarn", "Wind", "Total"]], total = 0
+fn winding_list(sett: Sett, warp: Winding, unit: Unit) -> Text {
+  var rows: List<List<Text>> = match unit {
+    :single => [["Yarn", "Wind", "Total"]]
+    :pair => [["Yarn", "Wind", "Pairs", "Total"]]
+  }
+
+  var total = 0
   for at, run in warp.runs {
     total += run.threads
     whole = sett.stripes[run.stripe]
@@ -86,11 +92,20 @@ fn winding_list(sett: Sett, warp: Winding) -> Text {
       ""
     }
 
-    rows.push([whole.yarn, "{run.threads}", "{total}", note])
+    rows.push(match unit {
+      :single => [whole.yarn, "{run.threads}", "{total}", note]
+      :pair => [whole.yarn, "{run.threads}", as_pairs(run.threads), "{total}", note]
+    })
   }
 
-  "Warp: {total} threads, from left to right\n"
-    + unicode.format_table(rows, [:left, :right, :right])
+  "Warp: {total} threads, from left to right\n" + match unit {
+    :single => unicode.format_table(rows, [:left, :right, :right])
+    :pair => unicode.format_table(rows, [:left, :right, :right, :right])
+  }
+}
+
+fn as_pairs(threads: Int) -> Text {
+  if threads % 2 == 0 { "{threads / 2}" } else { "{threads / 2}+1" }
 }
 
 // The weft is several times as long a list as the warp, so it's set as a paragraph.
