@@ -39,7 +39,7 @@ spec fn is_same_sett(plan: Plan, other: Plan) -> Bool {
 }
 
 // Returns, in order, each number of picks at which the plan's sett would have every stripe whole on
-// both sides, and two good ends that are equal.
+// both sides, and two good ends that are equal. In pairs, they have to be even too.
 pub fn good_weft_lengths(plan: Plan) -> List<Threads> {
   // Asking again for one of these gives such a weft, as long as it gives the same sett.
   claim every picks in result {
@@ -56,6 +56,7 @@ pub fn good_weft_lengths(plan: Plan) -> List<Threads> {
   averages = averages_of(plan)
   var lengths = List<Threads>()
   for at, run in last_runs(plan.reduced, (max_threads - center) / 2) {
+    if plan.scarf.unit.splits(run.threads) { continue }
     picks = center + 2 * (at + 1)
     if picks >= fewest and edge_at(run, plan, averages) == :broad_stripe { lengths.push(picks) }
   }

@@ -432,6 +432,42 @@ test "the stock chooses among layouts in pairs, and one thread alone is 0+1" wit
   })
 }
 
+const scarf_in_pairs = "K4 R24 K24 Y4 --threads 80 --pairs --center first"
+
+test "in pairs, a better weft has even ends, and an odd first stripe is pointed out last"
+    with scenarios {
+  with_tool(() => {
+    ran = run_command("{scarf_in_pairs} --length 6.35 --epi 20")
+    expect ran.exit_code == 0
+    expect ran.stdout.ends_with("""
+      Weft: 128 picks, from top to bottom
+      R3 K2 R14 K14 Y2 K14 R14 K2 R14 K14 Y2 K14 R14 K2 R3
+      The weft ends poorly. It would end well at 118 or 134 picks.
+      The first stripe is odd, so start its shuttle from the other side.
+
+      Yarn, with 10% take-up and 24 inches of loom waste
+      Yarn  Ends  Picks  Yards  Stock
+      K       48     62     49      ?
+      R       28     62     32      ?
+      Y        4      4      4      ?
+
+      """)
+
+    again = run_command("{scarf_in_pairs} --length {each(118, 134)} --epi 1").stdout
+    expect not again.contains("poorly") and not again.contains("shuttle")
+  })
+}
+
+test "an odd first stripe is pointed out in a weft that ends well, or is too short" with scenarios {
+  with_tool(() => {
+    shuttle = "The first stripe is odd, so start its shuttle from the other side.\n\n"
+    expect run_command("{scarf_in_pairs} --length 10 --epi 12 --stock R=38").stdout
+      .contains("\nR7 K2 R12 K12 Y2 K12 R12 K2 R12 K12 Y2 K12 R12 K2 R7\n{shuttle}")
+    expect run_command("{scarf_in_pairs} --length 8 --epi 1").stdout
+      .contains("\nThat takes 62 picks.\n{shuttle}")
+  })
+}
+
 test "README's scarf has no odd stripe in pairs" with scenarios {
   with_tool(() => {
     stewart = run_command("{stewart_sett} --width 8 --pairs --epi 20").stdout

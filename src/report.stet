@@ -14,6 +14,8 @@ const line_width = 72.0
 const changed_for_stock =
   "The best-looking layout needs more yarn than you have, so here is one that doesn't.\n"
 
+const odd_first_stripe = "The first stripe is odd, so start its shuttle from the other side.\n"
+
 // The yarn is listed only if there's a supply to work it out from.
 pub fn describe(plan: Plan, supply: Supply?, is_changed_for_stock: Bool) -> Text {
   proved require if is_changed_for_stock { supply is some(known) and known.is_enough_for(plan) }
@@ -112,7 +114,9 @@ fn as_pairs(threads: Int) -> Text {
 fn weft_order(plan: Plan, picks: Int) -> Text {
   words = plan.weft.runs.map(run => "{plan.reduced.stripes[run.stripe].yarn}{run.threads}")
   lines = wrapping.at_spaces(words.join(" "), line_width, line => F64(line.size))
-  "Weft: {picks} picks, from top to bottom\n" + lines.join("\n") + "\n" + weft_remark(plan, picks)
+  shuttle = if plan.scarf.unit.splits(plan.weft.runs[0].threads) { odd_first_stripe } else { "" }
+  remarks = weft_remark(plan, picks) + shuttle
+  "Weft: {picks} picks, from top to bottom\n" + lines.join("\n") + "\n" + remarks
 }
 
 // The sett is fitted to the width alone, so that a short sample can be woven on the scarf's warp.
