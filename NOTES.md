@@ -73,7 +73,7 @@ With `--pairs`:
 - Only layouts in pairs are tried, also for the stock. The largest scale, the five points and the
   width that's named for a scarf that's too narrow are all measured among those.
 - In judging a broad stripe, an odd `--thinnest` counts as the next even number, and a stripe that
-  grew hasn't been reduced.
+  grew hasn't been reduced. A broad stripe stays broad if a thin line has to grow level with it.
 - The two sides match exactly, even if that leaves an odd stripe at each edge, which gets a remark.
   Even edges are worth as much to the fit as equal sides are without `--pairs`.
 - The winding list has a Pairs column, where 7 threads are `3+1` and one is `0+1`.

@@ -468,6 +468,14 @@ test "an odd first stripe is pointed out in a weft that ends well, or is too sho
   })
 }
 
+test "a stripe that wasn't reduced is still broad when a line grows level with it" with scenarios {
+  with_tool(() => {
+    level = run_command("K3 R1 K2 --threads 10 --thinnest 1 --pairs").stdout
+    expect level.contains("K         3    2\nR         1    2  thin line kept\nK         2    2\n")
+    expect level.contains("The edges fall in a broad stripe.")
+  })
+}
+
 test "README's scarf has no odd stripe in pairs" with scenarios {
   with_tool(() => {
     stewart = run_command("{stewart_sett} --width 8 --pairs --epi 20").stdout
@@ -555,10 +563,11 @@ test "the printed plan keeps the rules, whatever the options" (request: Request)
   })
 }
 
-test "one thread too few is refused, whatever the options" (request: Request) with scenarios {
+test "a thread or a pair too few is refused, whatever the options" (request: Request)
+    with scenarios {
   fewest = request.fewest_threads()
   with_tool(() => {
-    expect run_command(request.arguments_for(fewest - 1))
+    expect run_command(request.arguments_for(fewest - request.step()))
       == refusal("keeping every stripe takes at least {fewest} threads")
     expect run_command(request.arguments_for(fewest)).exit_code == 0
   })

@@ -6,8 +6,8 @@ pub data Change { yarn: Text, was: Int, now: Int, note: Text }
 // Neighboring threads of one yarn.
 pub data Band { yarn: Text, threads: Int }
 
-// A row of the winding list.
-pub data Step { band: Band, total: Int, note: Text }
+// A row of the winding list. `pairs` is none if there's no such column.
+pub data Step { band: Band, pairs: Text?, total: Int, note: Text }
 
 // A row of the yarn table.
 pub data Yarn { name: Text, ends: Int, picks: Int, yards: Int, stock: Int?, note: Text }
@@ -19,13 +19,15 @@ pub data Printout {
   percent_off: F64,
   says_edges_are_good: Bool,
   says_sides_match: Bool,
+  says_edges_are_odd: Bool,
   ends: Int,  // as the winding list's heading gives them
   steps: List<Step>,
   picks: Int?,
   weft: List<Band>,
   picks_wanted: Int?,  // what it says that every stripe takes, if the weft is too short
   says_weft_ends_poorly: Bool,
-  better_picks: List<Int>,  // where it says that the weft would end well
+  better_picks: List<Int>,         // where it says that the weft would end well
+  says_first_stripe_is_odd: Bool,  // in the last line of the weft's section
   yarns: List<Yarn>,
 }
 
@@ -33,7 +35,8 @@ pub fn read(stdout: Str) -> Printout {
   sett = section(stdout, "Sett, from the center out: ") else panic("there's no sett")
   off = section(stdout, "proportions are off by ") else panic("there's no word on proportions")
   warp = section(stdout, "Warp: ") else panic("there's no winding list")
-  weft = section(stdout.cut_text("This weft is too short").0.cut_text("The weft ends").0, "Weft: ")
+  has_pairs = cells(warp[1]).has("Pairs")
+  weft = section(before_weft_remarks(stdout), "Weft: ")
   poor_end = section(stdout, "\nThe weft ends poorly.")
   wanted = section(stdout, "That takes ")
   yarns = section(stdout, "Yarn, with ")
@@ -44,13 +47,15 @@ pub fn read(stdout: Str) -> Printout {
     percent_off: off[0].cut('%').0.to_float() else panic("that isn't a percentage"),
     says_edges_are_good: stdout.contains("The edges fall in a broad stripe."),
     says_sides_match: stdout.contains("The two sides match exactly."),
+    says_edges_are_odd: stdout.contains("exactly.\nEach edge has a single thread left over"),
     ends: number(cells(warp[0])[0]),
-    steps: warp[2..].map(line => step(line)),
+    steps: warp[2..].map(line => step(line, has_pairs)),
     picks: weft.map(lines => number(cells(lines[0])[0])),
     weft: if weft is some(lines) { bands(lines[1..].join(" ")) } else { [] },
     picks_wanted: wanted.map(lines => number(cells(lines[0])[0])),
     says_weft_ends_poorly: poor_end is not none,
     better_picks: cells((poor_end else []).join(" ")).filter_map(word => word.to_int()),
+    says_first_stripe_is_odd: stdout.contains("start its shuttle from the other side.\n\n"),
     yarns: if yarns is some(lines) { lines[2..].map(line => yarn(line)) } else { [] },
   }
 }
@@ -73,6 +78,10 @@ fn section(stdout: Str, heading: Str) -> List<Text>? {
   body.lines().map(line => "{line}")
 }
 
+fn before_weft_remarks(stdout: Str) -> Str {
+  stdout.cut_text("This weft is too").0.cut_text("The weft ends").0.cut_text("The first stripe").0
+}
+
 fn cells(line: Str) -> List<Text> { line.words().map(word => "{word}") }
 
 fn number(cell: Str) -> Int { cell.to_int() else panic("a cell isn't a number") }
@@ -90,10 +99,11 @@ fn change(line: Str) -> Change {
   Change { yarn: row[0], was: number(row[1]), now: number(row[2]), note: row[3..].join(" ") }
 }
 
-fn step(line: Str) -> Step {
-  row = cells(line)
+fn step(line: Str, has_pairs: Bool) -> Step {
+  var row = cells(line)
+  pairs: Text? = if has_pairs { row.remove(2) } else { none }
   band = Band { yarn: row[0], threads: number(row[1]) }
-  Step { band, total: number(row[2]), note: row[3..].join(" ") }
+  Step { band, pairs, total: number(row[2]), note: row[3..].join(" ") }
 }
 
 fn yarn(line: Str) -> Yarn {

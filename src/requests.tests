@@ -23,6 +23,7 @@ pub data Request {
   length: Length? = none,
   epi: Epi = 10,
   waste: Waste = 24,
+  is_in_pairs: Bool = false,
 }
 
 // How many yards more than its need to stock of each yarn. Stock that's near the need is what
@@ -52,9 +53,16 @@ fn Request.stripes(self) -> List<Band> {
   List.filled_by(@counts.size, at => Band { yarn: yarns[at % @yarn_count], threads: @counts[at] })
 }
 
+// The threads that are added or taken away at a time.
+pub fn Request.step(self) -> Int {
+  if @is_in_pairs { 2 } else { 1 }
+}
+
+fn Request.filled(self, threads: Int) -> Int { threads.round_up(@step()) }
+
 // Returns the narrowest scarf that holds the repeats, and the outer pivot whole on both sides.
 pub fn Request.fewest_threads(self) -> Int {
-  thin = @counts.map(count => min(count, @thinnest))
+  thin = @counts.map(count => @filled(min(count, @thinnest)))
   (first, last) = (thin[0], thin[thin.size - 1])
   repeat = first + last + 2 * thin[1..thin.size - 1].sum()
   outer = match @center {
@@ -66,9 +74,9 @@ pub fn Request.fewest_threads(self) -> Int {
   max(repeat + outer, @repeats * repeat)
 }
 
-fn Request.threads(self) -> Int { @fewest_threads() + @spare }
+fn Request.threads(self) -> Int { @fewest_threads() + @filled(@spare) }
 
-fn Request.picks(self) -> Int? { @length.map(inches => inches * @epi) }
+fn Request.picks(self) -> Int? { @length.map(inches => @filled(inches * @epi)) }
 
 pub fn Request.arguments(self) -> Text { @arguments_for(@threads()) }
 
@@ -81,13 +89,15 @@ pub fn Request.arguments_for(self, threads: Int) -> Text {
     ""
   }
 
-  "{sett} --threads {threads} {layout} {length}"
+  pairs = if @is_in_pairs { "--pairs" } else { "" }
+  "{sett} --threads {threads} {layout} {length} {pairs}"
 }
 
 pub fn Request.check(self, printed: Printout, stock: Stock = Map()) {
   @check_sett(printed)
   @check_warp(printed)
   @check_remarks(printed)
+  @check_pairs(printed)
 
   expect printed.picks == @picks()
   if @picks() is some(picks) {
@@ -105,8 +115,47 @@ fn Request.check_sett(self, printed: Printout) {
   expect printed.sett == printed.changes.map(row => Band { yarn: row.yarn, threads: row.now })
 
   for row in printed.changes {
-    expect min(row.was, @thinnest) <= row.now <= row.was
+    expect @filled(min(row.was, @thinnest)) <= row.now <= @filled(row.was)
     expect printed.changes.all(other => row.was < other.was or row.now >= other.now)
+  }
+
+  @check_common_scale(printed.changes)
+}
+
+// Some scale has to round to each count, except that it gives a line that was kept less than that.
+fn Request.check_common_scale(self, rows: [Change]) {
+  for row in rows {
+    is_kept = row.note == "thin line kept"
+    if is_kept { expect row.now == @filled(min(row.was, @thinnest)) }
+
+    // Shares are in half threads. This row's is below `limit`.
+    limit = if is_kept { 2 * row.now - @step() } else { 2 * row.now + @step() }
+    for other in rows {
+      if other.note == "" {
+        expect (2 * other.now - @step()) * row.was < limit * other.was
+      }
+    }
+  }
+}
+
+// In pairs, only the two outermost stripes may be odd, and the weaver is told when they are.
+fn Request.check_pairs(self, printed: Printout) {
+  is_odd_at_edge = printed.warp()[0].threads % 2 == 1
+  starts_odd = printed.weft.first() is some(first) and first.threads % 2 == 1
+  expect printed.says_edges_are_odd == (@is_in_pairs and is_odd_at_edge)
+  expect printed.says_first_stripe_is_odd == (@is_in_pairs and starts_odd)
+  expect printed.steps.all(step => (step.pairs is not none) == @is_in_pairs)
+  if not @is_in_pairs { return }
+
+  expect printed.sett.all(stripe => stripe.threads % 2 == 0)
+  for bands in [printed.warp(), printed.weft] {
+    expect bands == bands.reversed()
+    for at in 1..bands.size - 1 { expect bands[at].threads % 2 == 0 }
+  }
+
+  for step in printed.steps {
+    (trips, left_over) = (step.band.threads / 2, "+1".repeat(step.band.threads % 2))
+    expect step.pairs == "{trips}{left_over}"
   }
 }
 
@@ -150,6 +199,7 @@ fn Request.check_weft_ends(self, printed: Printout, picks: Int) {
   for other in fewest..=picks + period {
     (top, bottom) = weft_ends(printed, other)
     if top != bottom or not @ends_well(printed, other) { continue }
+    if @is_in_pairs and top.kept % 2 == 1 { continue }
     if other < picks { shorter = other } else if longer is none { longer = other }
   }
 
@@ -183,7 +233,7 @@ fn walk_out(sett: [Band], threads: Int) -> End {
 fn Request.is_good_edge(self, stripe: Change, kept: Int, rows: [Change]) -> Bool {
   is_broad = stripe.was * rows.size >= rows.sum(row => row.was)
     and stripe.now * rows.size >= rows.sum(row => row.now)
-    and (stripe.now == stripe.was or stripe.now > @thinnest)
+    and (stripe.now >= stripe.was or stripe.now > @filled(@thinnest))
   is_enough = (if kept < 4 { 2 } else { 3 }) * kept >= stripe.now
   is_broad and is_enough
 }
@@ -225,7 +275,7 @@ fn Request.check_remarks(self, printed: Printout) {
     }
 
     if at == 0 or at == printed.steps.size - 1 {
-      if printed.says_edges_are_good { check_stands_out(stripe, rows) }
+      if printed.says_edges_are_good { @check_stands_out(stripe, rows) }
       has_good_edges = has_good_edges and @is_good_edge(stripe, kept, rows)
     }
   }
@@ -239,9 +289,12 @@ fn Request.check_remarks(self, printed: Printout) {
 }
 
 // Whatever the rule for it, a stripe that's called broad can't have been lost among the thin lines.
-fn check_stands_out(stripe: Change, rows: [Change]) {
+// In pairs, a line that's one thread narrower may have had to grow level with it.
+fn Request.check_stands_out(self, stripe: Change, rows: [Change]) {
   for line in rows {
-    if line.note == "thin line kept" and line.was < stripe.was { expect line.now < stripe.now }
+    if line.note == "thin line kept" and @filled(line.was) < stripe.was {
+      expect line.now < stripe.now
+    }
   }
 }
 
