@@ -95,6 +95,9 @@ pub fn fit(sett: Sett, scarf: Scarf, center: Center = :either) -> Plan {
       or (center != :first and fits(sett.flipped(), 0, scarf)))
   claim if fails TooNarrow(reason) { reason.threads_needed == narrowest(sett, scarf, center) }
 
+  // In pairs, that width is one that can be asked for.
+  claim if fails TooNarrow(reason) { scarf.unit == :single or reason.threads_needed % 2 == 0 }
+
   search(sett, scarf, center, none)
     else fail TooNarrow { threads_needed: narrowest(sett, scarf, center) }
 }

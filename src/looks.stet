@@ -52,6 +52,17 @@ pub fn good_weft_lengths(plan: Plan) -> List<Threads> {
     }
   }
 
+  // In pairs, each can be asked for as it is, and has an even stripe at each end.
+  claim if plan.scarf.unit == :pair {
+    every picks in result {
+      picks % 2 == 0 and every again: Plan {
+        if is_same_sett(again, plan) and again.scarf.picks == picks {
+          every run in again.weft.runs { run.threads % 2 == 0 }
+        }
+      }
+    }
+  }
+
   (center, fewest) = (plan.reduced.stripes[0].threads, span(plan.reduced))
   averages = averages_of(plan)
   var lengths = List<Threads>()

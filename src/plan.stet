@@ -33,6 +33,9 @@ pub type Plan {
   claim if @weft.threads() >= @warp.threads() { @weft.shows_all_of(@reduced) }
   claim @warp.turns_at_pivots(@reduced) and @weft.turns_at_pivots(@reduced)
   claim @scarf.repeats * @reduced.repeat() <= @scarf.threads
+  claim if @scarf.unit == :pair {
+    @reduced.is_in_pairs() and @warp.is_in_pairs() and @weft.is_in_pairs()
+  }
 
 // The threads that a sett takes at this scale, with its first pivot in the center: enough for
 // every other stripe to be on both sides of that, and enough for the repeats.
@@ -50,6 +53,12 @@ pub spec fn fits(sett: Sett, scale: Int, scarf: Scarf) -> Bool {
 pub proof fn smaller_takes_less_room(sett: Sett, smaller: Scale, larger: Scale, scarf: Scarf) {
   require smaller <= larger
   claim room_for(sett, smaller, scarf) <= room_for(sett, larger, scarf)
+
+  // No stripe's share is smaller at a larger scale.
+  prove every stripe in sett.stripes {
+    share(stripe, smaller, scarf.thinnest, scarf.unit)
+      <= share(stripe, larger, scarf.thinnest, scarf.unit)
+  }
 }
 
 pub fn threads_needed(reduced: Sett, scarf: Scarf) -> Int {

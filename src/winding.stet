@@ -39,6 +39,18 @@ pub spec fn Winding.is_centered(self) -> Bool {
     }
 }
 
+// The two sides are the same, run for run, so the two outermost are equal.
+pub spec fn Winding.is_mirrored(self) -> Bool {
+  @runs.size == 2 * @center + 1 and every at, run in @runs { run == @runs[@runs.size - 1 - at] }
+}
+
+// Every run is even, except perhaps the two outermost, and the two sides are the same.
+pub spec fn Winding.is_in_pairs(self) -> Bool {
+  @is_mirrored()
+    and @runs[@center].threads % 2 == 0
+    and every at in 1..@runs.size - 1 { @runs[at].threads % 2 == 0 }
+}
+
 // Going out from the center, either way, the first runs are all of the sett's stripes, uncut.
 pub spec fn Winding.shows_all_of(self, sett: Sett) -> Bool {
   sett.stripes.size <= min(@center + 1, @runs.size - @center)
@@ -94,6 +106,7 @@ pub fn wind(sett: Sett, threads: Threads) -> Winding {
   claim result.is_centered()
   claim result.has_ends_of(sett)
   claim if span(sett) <= threads { result.shows_all_of(sett) }
+  claim if sett.is_in_pairs() and threads % 2 == 0 { result.is_in_pairs() }
 
   middle = Run { stripe: 0, threads: min(sett.stripes[0].threads, threads) }
   sides = threads - middle.threads
