@@ -234,6 +234,9 @@ fn improve(edit best: Plan, sett: Sett, scarf: Scarf, supply: Supply?, truest: S
     if not looks.is_better(plan, best) { continue }
     if not shift(sett, plan.reduced).is_close_to(truest) { continue }
     if supply is some(known) and not known.covers(plan) { continue }
+
+    // As above, naming the step saves the prover a long search.
+    prove is_at_step(plan, largest, step) and is_tried(plan)
     best = plan
   }
 }
