@@ -29,6 +29,13 @@ test "$(wound plan)" -eq 100000
 "$PROGRAM" $(head -n 25000 sett) --threads 100000 --thinnest 1 --length 99.99 --epi 1000 > plan
 grep -q 'It would end well at 99976 or 99994 picks' plan
 
+# The same in pairs, where half as many stripes fit.
+"$PROGRAM" $(head -n 25000 sett) --threads 100000 --length 100 --epi 1000 --pairs > plan
+test "$(wound plan)" -eq 100000
+grep -q 'Each edge has a single thread left over' plan
+"$PROGRAM" $(head -n 12500 sett) --threads 100000 --length 99.99 --epi 1000 --pairs > plan
+grep -q 'It would end well at 99954 or 99998 picks' plan
+
 # A picture that's refused leaves nothing behind, not even a hidden file, and spares the old one.
 mkdir pictures
 echo 'as it was' > pictures/old.ppm
