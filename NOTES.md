@@ -1,7 +1,17 @@
 # Notes
 
 ## Open questions
-None.
+The ticket for `--end-well` says that the weft moves to the nearer length, that the yards are those
+of the new length, and that the exit code doesn't change. Near a limit, those can't all be so.
+- **What if my stock covers the length that I asked for, but not the nearer one?** Moving there and
+  exiting with 0 would break rule 7. For now, the weft can't move to that length. It moves to the
+  other that the remark would name, or stays if there's none. Would I rather have the nearer length,
+  with a shortage and exit code 1?
+- **What if my stock is short for the length that I asked for, but covers the new one?** Exit code 1
+  would report a shortage that the plan doesn't have, which README.md promises never happens. For
+  now, the weft moves and the exit code is 0.
+- **What if the move takes the picture across its limit?** For now, the limit applies to the picture
+  of the new length, so the move can bring a refusal or avoid one. `--zoom` never changes the plan.
 
 ## Rules that must always hold
 1. No stripe disappears. Each one is in the warp, whole, on both sides of the center. So it is in
@@ -20,6 +30,9 @@ None.
 10. A picture that's refused leaves nothing on my disk.
 11. With `--pairs`, every count in the sett is even. So is every stripe of the warp and the weft,
     except perhaps the two outermost, which are equal. All the rules above hold in pairs too.
+12. A weft that was moved ends well, with equal ends and every stripe whole on both sides.
+13. `--end-well` never changes the sett or the warp, which may be on my loom already.
+14. Without `--end-well`, the weft is never moved.
 
 ## Other rules that a user would notice
 - Only mirrored setts are read. They need two stripes or more, and neighbors need different yarns.
@@ -80,3 +93,15 @@ With `--pairs`:
 - An odd end doesn't make a weft end poorly, but a length that's named as ending well has even ends.
   An odd first stripe gets a remark, after any other. Neither remark on odd stripes changes the exit
   code.
+
+With `--end-well`:
+- It's refused with exit code 2 if there's no `--length`.
+- The sett and the warp are chosen for the length that I asked for. So the layouts that were tried,
+  and the remark that the layout was changed for my stock, are about that length.
+- A weft that ends poorly moves to the nearer of the lengths that its remark would name, or to the
+  longer on a tie. One that ends well stays, even if its ends are unequal or odd. So does one that's
+  too short to hold every stripe.
+- A move never causes a shortage, as the first open question says. If the yarn is short already, the
+  stock doesn't limit the move.
+- The line that replaces the remark gives the picks that `--length` came to, and the new picks
+  divided by `--epi`, always with one decimal. A half goes up.
