@@ -75,6 +75,12 @@ pub fn good_weft_lengths(plan: Plan) -> List<Threads> {
   lengths
 }
 
+// Returns the last of those lengths that's shorter than `picks`, and the first that's longer.
+pub fn nearest_good_lengths(plan: Plan, picks: Int) -> (Threads?, Threads?) {
+  lengths = good_weft_lengths(plan)
+  (lengths.last_where(good => good < picks), lengths.first_where(good => good > picks))
+}
+
 fn worse_end(winding: Winding, plan: Plan) -> Edge {
   (runs, averages) = (winding.runs, averages_of(plan))
   (left, right) = (edge_at(runs[0], plan, averages), edge_at(runs[runs.size - 1], plan, averages))

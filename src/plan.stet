@@ -37,6 +37,13 @@ pub type Plan {
     @reduced.is_in_pairs() and @warp.is_in_pairs() and @weft.is_in_pairs()
   }
 
+// Returns the same sett and warp, with a weft of another length.
+pub fn Plan.with_picks(self, picks: Threads) -> Plan {
+  require not @scarf.unit.splits(picks)
+
+  Plan { ..self, scarf: Scarf { ..@scarf, picks }, weft: wind(@reduced, picks) }
+}
+
 // The threads that a sett takes at this scale, with its first pivot in the center: enough for
 // every other stripe to be on both sides of that, and enough for the repeats.
 pub spec fn room_for(sett: Sett, scale: Int, scarf: Scarf) -> Int {

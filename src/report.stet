@@ -128,8 +128,7 @@ fn weft_remark(plan: Plan, picks: Int) -> Text {
   }
 
   if looks.weft_ends_well(plan) { return "" }
-  lengths = looks.good_weft_lengths(plan)
-  match (lengths.last_where(good => good < picks), lengths.first_where(good => good > picks)) {
+  match looks.nearest_good_lengths(plan, picks) {
     (some(shorter), some(longer)) =>
       "The weft ends poorly. It would end well at {shorter} or {longer} picks.\n"
     (some(only), none) | (none, some(only)) =>
