@@ -2,6 +2,7 @@
 import cli
 import colors { Color }
 import io
+import ./ending
 import ./fit
 import ./measure { Density, Inches }
 import ./palette
@@ -20,6 +21,7 @@ data Options {
   threads: Threads?,             // the scarf's width, in warp threads
   width: Inches?,                // or its width on the loom
   length: Inches?,               // its woven length
+  end_well: Bool,                // move the weft to the nearest length that ends well
   epi: Density?,                 // ends per inch, for --width and --length
   stock: List<(Text, Yards)>,    // how much of a yarn you have
   waste: Waste = 24,             // warp that isn't woven, with the fringe
@@ -66,6 +68,8 @@ fn requested_scarf(options: Options) -> Scarf {
   var scarf = Scarf { threads, repeats: options.repeats, thinnest: options.thinnest, unit }
   if options.length is some(length) {
     scarf.picks = to_threads("--length", length, options.epi, unit)
+  } else if options.end_well {
+    fail Misuse { message: "--end-well needs --length" }
   }
 
   scarf
@@ -165,7 +169,7 @@ spec fn is_measured(threads: Threads?, inches: Inches, epi: Density?, unit: Unit
 
 fn run(options: Options) {
   // The plan that's printed is for the sett, the scarf and the stock that were asked for.
-  claim before report.describe(printed, given, _) {
+  claim before report.describe(printed, given, _, _) {
     is_requested(printed.scarf, options)
       and fit.is_near_largest(printed)
       and (any sett.parse(_) returned read {
@@ -175,12 +179,12 @@ fn run(options: Options) {
   }
 
   // It's never over five points less true than a layout that was tried and that the stock covers.
-  claim before report.describe(printed, given, _) {
+  claim before report.describe(printed, given, _, _) {
     any sett.parse(_) returned read { fit.is_true_enough(printed, read, options.center, given) }
   }
 
   // The plan that's printed is the one that was drawn, and it's printed only once that's saved.
-  claim before report.describe(printed, _, _) {
+  claim before report.describe(printed, _, _, _) {
     options.out is none or (last save_picture(_, drawn, _, _) returned _ and drawn == printed)
   }
 
@@ -196,7 +200,7 @@ fn run(options: Options) {
 
   // It ends well only if the stock covers the plan that it printed, and reports no false shortage.
   claim if succeeds { report.describe called }
-  claim every report.describe(printed, given, _) returned _ {
+  claim every report.describe(printed, given, _, _) returned _ {
     if given is some(known) {
       (if succeeds { known.is_enough_for(printed) })
         and (if fails ShortOfYarn(_) { not known.is_enough_for(printed) })
@@ -216,8 +220,16 @@ fn run(options: Options) {
     }
   }
 
+  var move: report.Move? = none
+  if options.end_well and scarf.picks is some(asked) and supply is some(known) {
+    if ending.move_weft(chosen, known) is some(moved) {
+      chosen = moved
+      move = report.Move { from: asked, density: known.density }
+    }
+  }
+
   if options.out is some(file) { save_picture(file.path(), chosen, dyes, options.zoom) }
-  io.write_stdout(report.describe(chosen, supply, is_changed_for_stock))
+  io.write_stdout(report.describe(chosen, supply, is_changed_for_stock, move))
   if supply is some(known) and not known.covers(chosen) { fail ShortOfYarn {} }
 }
 

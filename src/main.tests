@@ -515,6 +515,148 @@ test "the help shows --pairs, which takes no value" with scenarios {
   })
 }
 
+test "--end-well gives the weft and the yards of the new length" with scenarios {
+  with_tool(() => {
+    scarf = "{stewart_sett} --width 8 --epi 20 --stock R=500 --stock G=200"
+    ran = run_command("{scarf} --length 60 --end-well")
+    expect ran.exit_code == 0
+    expect ran.stdout.contains("\nWeft: 1226 picks, from top to bottom\nR15 B5 K7 Y2 ")
+    expect ran.stdout.ends_with("""
+      K2 R2 W2 R2 K2 R5 G10 K2 W2 K2 Y2 K7 B5 R15
+      The weft was moved from 1200 picks to end well. It's now 61.3 inches.
+
+      Yarn, with 10% take-up and 24 inches of loom waste
+      Yarn  Ends  Picks  Yards  Stock
+      R       72    566    322    500
+      B       10    100     50      ?
+      K       30    260    140      ?
+      Y        4     40     20      ?
+      W        8     60     35      ?
+      G       36    200    141    200
+
+      """)
+    expect before_weft(ran) == before_weft(run_command("{scarf} --length 60"))
+  })
+}
+
+fn before_weft(ran: CommandResult) -> Str { ran.stdout.cut_text("\nWeft: ").0 }
+
+const narrow_scarf = "K4 R24 K24 Y4 --threads 60 --center first"
+
+test "a tie goes to the longer weft, and half a tenth of an inch goes up" with scenarios {
+  with_tool(() => {
+    expect run_command("{narrow_scarf} --length 12.5 --epi 8 --end-well").stdout.contains("""
+      Weft: 106 picks, from top to bottom
+      R4 K2 R11 K11 Y2 K11 R11 K2 R11 K11 Y2 K11 R11 K2 R4
+      The weft was moved from 100 picks to end well. It's now 13.3 inches.
+
+
+      """)
+  })
+}
+
+test "a weft may be shortened, and whole inches keep their decimal" with scenarios {
+  with_tool(() => {
+    expect run_command("{narrow_scarf} --length 7.1 --epi 24 --end-well").stdout.contains("""
+      Weft: 168 picks, from top to bottom
+      K11 Y2 K11 R11 K2 R11 K11 Y2 K11 R11 K2 R11 K11 Y2 K11 R11 K2 R11 K11 Y2
+      K11
+      The weft was moved from 170 picks to end well. It's now 7.0 inches.
+
+
+      """)
+  })
+}
+
+test "in pairs, a weft that was moved has no odd first stripe" with scenarios {
+  with_tool(() => {
+    length = each("7", "6.95")  // Both come to 140 picks.
+    expect run_command("{narrow_scarf} --pairs --length {length} --epi 20 --end-well").stdout
+      .contains("""
+        Weft: 142 picks, from top to bottom
+        K4 Y2 K10 R10 K2 R10 K10 Y2 K10 R10 K2 R10 K10 Y2 K10 R10 K2 R10 K10 Y2
+        K4
+        The weft was moved from 140 picks to end well. It's now 7.1 inches.
+
+
+        """)
+  })
+}
+
+test "a weft that ends well, is too short or has nowhere to go keeps its remarks" with scenarios {
+  with_tool(() => {
+    (arguments, ending) = each(
+      ("{narrow_scarf} --pairs --length 5 --epi 20", "K2 R5\nThe first stripe is odd"),
+      ("{narrow_scarf} --length 2 --epi 20", "both sides.\nThat takes 50 picks.\n\n"),
+      ("K4 R4 --threads 6 --center first --length 2 --epi 10", "R1\nThe weft ends poorly.\n\n"),
+    )
+    ran = run_command("{arguments} --end-well")
+    expect ran.exit_code == 0 and ran.stdout.contains(ending)
+    expect ran == run_command(arguments)
+  })
+}
+
+test "a move doesn't outrun the stock that the layout was changed for" with scenarios {
+  with_tool(() => {
+    // This ends well at 140 or 148 picks, and the longer takes 37 yards.
+    scarf = "{narrow_scarf} --length 18 --epi 8 --end-well"
+    (yards, picks) = each((36, 140), (37, 148))
+    ran = run_command("{scarf} --stock R={yards}")
+    printed = printout.read(ran.stdout)
+    expect ran.exit_code == 0 and printed.says_stock_is_enough and not printed.is_short()
+    expect printed.picks == picks
+  })
+}
+
+test "a weft stays if its only move would make the yarn run short" with scenarios {
+  with_tool(() => {
+    scarf = "{narrow_scarf} --length 26 --epi 2 --stock K=74"
+    ran = run_command("{scarf} --end-well")
+    expect ran.exit_code == 0 and ran.stdout.contains("It would end well at 58 picks.")
+    expect ran == run_command(scarf)
+  })
+}
+
+test "a weft moves though the yarn is short, and a shortage is that of the new length"
+    with scenarios {
+  with_tool(() => {
+    // This takes 150 yards as it's asked for, and 135 once it's moved.
+    scarf = "K20 R4 -t 44 --center last --thinnest 20 --length 54 --epi 1"
+    expect run_command("{scarf} --stock K=135").exit_code == 1
+
+    short = run_command("{scarf} --stock K=134 --end-well")
+    expect short.exit_code == 1 and short.stdout.ends_with("135    134  short by 1\n")
+
+    enough = run_command("{scarf} --stock K=135 --end-well")
+    expect enough.exit_code == 0 and enough.stdout.ends_with("135    135\n")
+  })
+}
+
+test "the picture's limit applies to the new length" with scenarios {
+  with_tool(() => {
+    // At this zoom, 3239 picks are the most that fit, and the weft moves to 3244.
+    ran = run_command("{small_scarf} --length 3239 --epi 1 --end-well -o big.ppm --zoom 21")
+    expect ran == refusal(
+      "the picture would have over 200000000 pixels, and --zoom 20 is the largest that would do"
+    )
+    expect read_file_bytes("big.ppm") is none
+  })
+}
+
+test "--end-well needs a length" with scenarios {
+  with_tool(() => {
+    expect run_command("K4 R24 K24 Y4 --threads 60 --epi 20 --end-well")
+      == refusal("--end-well needs --length")
+    expect run_command("K4 R6 -t 30 --length 60 --end-well") == refusal("--length needs --epi")
+  })
+}
+
+test "the help shows --end-well, which takes no value" with scenarios {
+  with_tool(() => {
+    expect run_command("--help").stdout.contains("\n  --end-well          move the weft to ")
+  })
+}
+
 type ExtraThreads = Int where 0 <= it <= 300
 
 // Returns the yarn and the count on each line of the printed winding list.
@@ -648,6 +790,12 @@ test "the picture follows a layout that was changed to suit the stock" with scen
 
     short = drawn_plan("{scarf} --stock K=1", 1)
     expect short.is_short() and short.warp() == best.warp()
+  })
+}
+
+test "the picture follows a weft that was moved" with scenarios {
+  with_tool(() => {
+    expect drawn_plan("{narrow_scarf} --length 12.5 --epi 8 --end-well", each(1, 2)).picks == 106
   })
 }
 

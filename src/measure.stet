@@ -22,6 +22,11 @@ pub fn threads_in(inches: Inches, density: Density, unit: Unit) -> Threads? {
   Threads.of(unit.nearest(inches.units * density.units))
 }
 
+// Returns the inches that the threads take, in tenths. A half goes up.
+pub fn tenths_of_inch(threads: Threads, density: Density) -> Int {
+  (threads * 20_000 + density.units) / (2 * density.units)
+}
+
 expect threads_in(10, 20, :single) == 200
 expect threads_in(8.25, 12.5, :single) == 103
 expect threads_in(9, 12.5, :single) == 113
@@ -34,3 +39,7 @@ expect threads_in(0.05, 20, :pair) == 2
 expect threads_in(0.049, 20, :pair) is none
 expect threads_in(5000.049, 20, :pair) == 100_000
 expect threads_in(5000.05, 20, :pair) is none
+
+expect tenths_of_inch(106, 8) == 133  // It's exactly 13.25 inches.
+expect tenths_of_inch(106, 8.001) == 132
+expect tenths_of_inch(23, 20) == 12  // As a float, 1.15 would go down.

@@ -79,7 +79,7 @@ fn section(stdout: Str, heading: Str) -> List<Text>? {
 }
 
 fn before_weft_remarks(stdout: Str) -> Str {
-  stdout.cut_text("This weft is too").0.cut_text("The weft ends").0.cut_text("The first stripe").0
+  stdout.cut_text("This weft is too").0.cut_text("The weft ").0.cut_text("The first stripe").0
 }
 
 fn cells(line: Str) -> List<Text> { line.words().map(word => "{word}") }

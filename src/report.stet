@@ -2,9 +2,10 @@
 import unicode
 import unicode/wrapping
 import ./looks
+import ./measure { Density }
 import ./plan { Plan }
 import ./scale
-import ./sett { Sett }
+import ./sett { Sett, Threads }
 import ./unit { Unit }
 import ./winding { Winding, span }
 import ./yardage { Supply, needs, take_up_percent }
@@ -16,8 +17,11 @@ const changed_for_stock =
 
 const odd_first_stripe = "The first stripe is odd, so start its shuttle from the other side.\n"
 
+// A weft was moved from the picks that were asked for. The density gives its new length in inches.
+pub data Move { from: Threads, density: Density }
+
 // The yarn is listed only if there's a supply to work it out from.
-pub fn describe(plan: Plan, supply: Supply?, is_changed_for_stock: Bool) -> Text {
+pub fn describe(plan: Plan, supply: Supply?, is_changed_for_stock: Bool, move: Move?) -> Text {
   proved require if is_changed_for_stock { supply is some(known) and known.is_enough_for(plan) }
 
   var sections: List<Text> = [
@@ -25,7 +29,7 @@ pub fn describe(plan: Plan, supply: Supply?, is_changed_for_stock: Bool) -> Text
     layout(plan),
     winding_list(plan.reduced, plan.warp, plan.scarf.unit),
   ]
-  if plan.scarf.picks is some(picks) { sections.push(weft_order(plan, picks)) }
+  if plan.scarf.picks is some(picks) { sections.push(weft_order(plan, picks, move)) }
   if supply is some(known) { sections.push(yarn_table(plan, known)) }
   if is_changed_for_stock { sections.insert(0, changed_for_stock) }
   sections.join("\n")
@@ -111,12 +115,18 @@ fn as_pairs(threads: Int) -> Text {
 }
 
 // The weft is several times as long a list as the warp, so it's set as a paragraph.
-fn weft_order(plan: Plan, picks: Int) -> Text {
+fn weft_order(plan: Plan, picks: Threads, move: Move?) -> Text {
   words = plan.weft.runs.map(run => "{plan.reduced.stripes[run.stripe].yarn}{run.threads}")
   lines = wrapping.at_spaces(words.join(" "), line_width, line => F64(line.size))
   shuttle = if plan.scarf.unit.splits(plan.weft.runs[0].threads) { odd_first_stripe } else { "" }
-  remarks = weft_remark(plan, picks) + shuttle
-  "Weft: {picks} picks, from top to bottom\n" + lines.join("\n") + "\n" + remarks
+  remark = if move is some(made) { move_remark(made, picks) } else { weft_remark(plan, picks) }
+  "Weft: {picks} picks, from top to bottom\n" + lines.join("\n") + "\n" + remark + shuttle
+}
+
+fn move_remark(move: Move, picks: Threads) -> Text {
+  tenths = measure.tenths_of_inch(picks, move.density)
+  inches = "{tenths / 10}.{tenths % 10}"
+  "The weft was moved from {move.from} picks to end well. It's now {inches} inches.\n"
 }
 
 // The sett is fitted to the width alone, so that a short sample can be woven on the scarf's warp.
