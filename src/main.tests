@@ -751,6 +751,36 @@ test "a weft of the picks that were named ends well" (drawn: Request) with scena
   })
 }
 
+// Runs the request with and without --end-well, and compares the two.
+fn check_end_well(request: Request, surpluses: Surpluses) {
+  stock = stock_near(printout.read(run_command(request.arguments()).stdout), surpluses)
+  arguments = "{request.arguments()} {stock_arguments(stock)}"
+  (plain, ran) = (run_command(arguments), run_command("{arguments} --end-well"))
+  (asked, printed) = (printout.read(plain.stdout), printout.read(ran.stdout))
+  request.check(asked, stock)
+
+  if request.moved_picks(asked, stock) is some(picks) {
+    request.check_moved(printed, picks, stock)
+    expect before_weft(ran) == before_weft(plain)
+    expect ran.exit_code == if printed.is_short() { 1 } else { 0 }
+  } else {
+    expect ran == plain
+  }
+}
+
+test "--end-well moves the weft to a length that was named, and keeps the sett and the warp" (
+  drawn: Request,
+  surpluses: Surpluses,
+) with scenarios {
+  with_tool(() => check_end_well(Request { ..drawn, length: drawn.length else 12 }, surpluses))
+}
+
+// Few of those requests have a weft that holds every stripe, and stock that a move could outrun.
+test "--end-well does so for a long weft, with no yarn to spare" (drawn: Request) with scenarios {
+  request = Request { ..drawn, length: 12, epi: 12 }
+  with_tool(() => check_end_well(request, [0, 0, 0, 0, 0]))
+}
+
 type SmallZoom = Int where 1 <= it <= 3
 
 // Runs the command with a picture, checks it against the plan that's printed, and returns that.

@@ -27,6 +27,7 @@ pub data Printout {
   picks_wanted: Int?,  // what it says that every stripe takes, if the weft is too short
   says_weft_ends_poorly: Bool,
   better_picks: List<Int>,         // where it says that the weft would end well
+  move: Text?,                     // what follows "The weft was moved"
   says_first_stripe_is_odd: Bool,  // in the last line of the weft's section
   yarns: List<Yarn>,
 }
@@ -55,6 +56,7 @@ pub fn read(stdout: Str) -> Printout {
     picks_wanted: wanted.map(lines => number(cells(lines[0])[0])),
     says_weft_ends_poorly: poor_end is not none,
     better_picks: cells((poor_end else []).join(" ")).filter_map(word => word.to_int()),
+    move: section(stdout, "\nThe weft was moved ").map(lines => lines.join("\n")),
     says_first_stripe_is_odd: stdout.contains("start its shuttle from the other side.\n\n"),
     yarns: if yarns is some(lines) { lines[2..].map(line => yarn(line)) } else { [] },
   }

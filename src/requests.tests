@@ -12,6 +12,7 @@ type Center = either | first | last
 type Length = Int where 1 <= it <= 12
 type Epi = Int where 1 <= it <= 12
 type Waste = Int where 0 <= it <= 40
+type Tenths = Decimal(1)
 
 pub data Request {
   counts: Counts,
@@ -99,7 +100,7 @@ pub fn Request.check(self, printed: Printout, stock: Stock = Map()) {
   @check_remarks(printed)
   @check_pairs(printed)
 
-  expect printed.picks == @picks()
+  expect printed.picks == @picks() and printed.move is none
   if @picks() is some(picks) {
     check_mirrored(printed.weft, printed.sett, picks)
     check_weft_has_every_stripe(printed, picks)
@@ -206,6 +207,34 @@ fn Request.check_weft_ends(self, printed: Printout, picks: Int) {
   expect printed.better_picks == [shorter, longer].filter_map(nearest => nearest)
 }
 
+// Returns where --end-well should move the weft of the plan that was printed without it.
+pub fn Request.moved_picks(self, asked: Printout, stock: Stock) -> Int? {
+  picks = try asked.picks
+  asked.better_picks
+    .filter(better => asked.is_short() or @is_covered_at(better, asked, stock))
+    .min_by(better => ((better - picks).abs(), -better))
+}
+
+fn Request.is_covered_at(self, picks: Int, printed: Printout, stock: Stock) -> Bool {
+  (warp, weft) = (threads_of(printed.warp()), mirrored(printed.sett, picks))
+  stock.all((yarn, yards) => @yards_of(yarn, warp, weft) <= yards)
+}
+
+// The weft has to have these picks and end well, and the yards have to be those of that weft.
+pub fn Request.check_moved(self, printed: Printout, picks: Int, stock: Stock) {
+  expect printed.picks == picks and printed.picks_wanted is none
+  check_mirrored(printed.weft, printed.sett, picks)
+  check_weft_has_every_stripe(printed, picks)
+  expect @ends_well(printed, picks) and printed.weft == printed.weft.reversed()
+  expect not printed.says_weft_ends_poorly and not printed.says_first_stripe_is_odd
+  @check_pairs(printed)
+  @check_yarns(printed, stock)
+
+  inches = Tenths.from_ratio(picks, @epi, :half_up) else panic("a scarf isn't that long")
+  asked = @picks() else panic("there's no length")
+  expect printed.move == "from {asked} picks to end well. It's now {inches} inches."
+}
+
 fn Request.ends_well(self, printed: Printout, picks: Int) -> Bool {
   (top, bottom) = weft_ends(printed, picks)
   [top, bottom].all(end => @is_good_edge(printed.changes[end.row], end.kept, printed.changes))
@@ -244,18 +273,23 @@ fn Request.check_yarns(self, printed: Printout, stock: Stock) {
   names = Set.of(@stripes().map(stripe => stripe.yarn)).keys()
   expect printed.yarns.map(yarn => yarn.name).sorted() == names.sorted()
 
-  // Lengths are in tenths of the distance between threads, so 11 for a crossing has its take-up.
-  inch = 10 * @epi
-  (end, pick) = (11 * weft.size + @waste * inch, 11 * warp.size)
   for yarn in printed.yarns {
     expect yarn.ends == warp.count(name => name == yarn.name)
     expect yarn.picks == weft.count(name => name == yarn.name)
-    expect yarn.yards == (yarn.ends * end + yarn.picks * pick).ceil_div(36 * inch)
+    expect yarn.yards == @yards_of(yarn.name, warp, weft)
     expect yarn.stock == stock.get(yarn.name)
 
     missing = yarn.yards - (yarn.stock else yarn.yards)
     expect yarn.note == if missing > 0 { "short by {missing}" } else { "" }
   }
+}
+
+fn Request.yards_of(self, yarn: Str, warp: [Text], weft: [Text]) -> Int {
+  // Lengths are in tenths of the distance between threads, so 11 for a crossing has its take-up.
+  inch = 10 * @epi
+  (end, pick) = (11 * weft.size + @waste * inch, 11 * warp.size)
+  (ends, picks) = (warp.count(name => name == yarn), weft.count(name => name == yarn))
+  (ends * end + picks * pick).ceil_div(36 * inch)
 }
 
 // The notes beside the list, and the remarks on its edges and proportions, have to be true of it.
@@ -298,12 +332,16 @@ fn Request.check_stands_out(self, stripe: Change, rows: [Change]) {
   }
 }
 
-// The bands have to be the repeat, laid end to end, with its first stripe in the middle.
 fn check_mirrored(bands: [Band], sett: [Band], threads: Int) {
+  expect threads_of(bands) == mirrored(sett, threads)
+  for at in 1..bands.size { expect bands[at].yarn != bands[at - 1].yarn }
+}
+
+// Returns the repeat, laid end to end, with its first stripe in the middle.
+fn mirrored(sett: [Band], threads: Int) -> List<Text> {
   ring = one_repeat(sett)
   left = max(threads - sett[0].threads, 0) / 2
-  expect threads_of(bands) == List.filled_by(threads, at => ring[(at - left).floor_mod(ring.size)])
-  for at in 1..bands.size { expect bands[at].yarn != bands[at - 1].yarn }
+  List.filled_by(threads, at => ring[(at - left).floor_mod(ring.size)])
 }
 
 fn one_repeat(sett: [Band]) -> List<Text> {
