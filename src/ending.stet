@@ -5,8 +5,27 @@ import ./sett { Threads }
 import ./winding { span }
 import ./yardage { Supply }
 
+// Only the weft differs, and it ends well, with equal ends and every stripe whole on both sides.
+pub spec fn is_moved(moved: Plan, plan: Plan) -> Bool {
+  looks.is_same_sett(moved, plan)
+    and moved.scale == plan.scale
+    and moved.warp == plan.warp
+    and moved.scarf.repeats == plan.scarf.repeats
+    and moved.weft.threads() != plan.weft.threads()
+    and looks.weft_ends_well(moved)
+    and moved.weft.runs[0] == moved.weft.runs[moved.weft.runs.size - 1]
+    and moved.weft.shows_all_of(moved.reduced)
+    and (if moved.scarf.unit == :pair {
+      every run in moved.weft.runs { run.threads % 2 == 0 }
+    })
+}
+
 // Returns the plan with its weft moved, or none if the weft stays as it is.
 pub fn move_weft(plan: Plan, supply: Supply) -> Plan? {
+  claim if result is some(moved) { is_moved(moved, plan) }
+  claim if result is some(moved) and supply.is_enough_for(plan) { supply.is_enough_for(moved) }
+  claim if looks.weft_ends_well(plan) or plan.weft.threads() < span(plan.reduced) { result is none }
+
   picks = try plan.scarf.picks
   if picks < span(plan.reduced) or looks.weft_ends_well(plan) { return none }
 

@@ -50,7 +50,7 @@ pub spec fn is_true_enough(plan: Plan, sett: Sett, center: Center, supply: Suppl
   }
 }
 
-spec fn is_covered(plan: Plan, supply: Supply?) -> Bool {
+pub spec fn is_covered(plan: Plan, supply: Supply?) -> Bool {
   if supply is some(known) { known.is_enough_for(plan) }
 }
 

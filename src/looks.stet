@@ -31,7 +31,7 @@ pub fn worse_edge(plan: Plan) -> Edge { worse_end(plan.warp, plan) }
 
 pub fn weft_ends_well(plan: Plan) -> Bool { worse_end(plan.weft, plan) == :broad_stripe }
 
-spec fn is_same_sett(plan: Plan, other: Plan) -> Bool {
+pub spec fn is_same_sett(plan: Plan, other: Plan) -> Bool {
   plan.original == other.original
     and plan.reduced == other.reduced
     and plan.scarf.thinnest == other.scarf.thinnest

@@ -167,20 +167,41 @@ spec fn is_measured(threads: Threads?, inches: Inches, epi: Density?, unit: Unit
     and measure.is_nearest(count, inches, density, unit)
 }
 
+spec fn is_fitted(fitted: Plan, tartan: Sett, options: Options, supply: Supply?) -> Bool {
+  is_requested(fitted.scarf, options)
+    and fit.is_near_largest(fitted)
+    and fit.answers(fitted, tartan, fitted.scarf, options.center)
+    and fit.is_true_enough(fitted, tartan, options.center, supply)
+}
+
+// The weft is moved only on request, and the report is told just when it was, and from where.
+spec fn is_printed_as(fitted: Plan, printed: Plan, move: report.Move?, options: Options) -> Bool {
+  if move is some(made) {
+    options.end_well
+      and ending.is_moved(printed, fitted)
+      and fitted.scarf.picks == made.from
+      and options.epi == made.density
+  } else {
+    printed == fitted
+  }
+}
+
 fn run(options: Options) {
-  // The plan that's printed is for the sett, the scarf and the stock that were asked for.
-  claim before report.describe(printed, given, _, _) {
-    is_requested(printed.scarf, options)
-      and fit.is_near_largest(printed)
-      and (any sett.parse(_) returned read {
-        fit.answers(printed, read, printed.scarf, options.center)
-      })
-      and (any requested_supply(_, _) returned requested { identical(given, requested) })
+  // A plan is fitted to the sett, the scarf and the stock that were asked for, and it's never over
+  // five points less true than a layout that was tried and that the stock covers. That's the plan
+  // that's printed, but for a weft that --end-well has moved, and a move causes no shortage.
+  claim before report.describe(printed, given, _, move) {
+    any sett.parse(_) returned read {
+      any fitted: Plan {
+        is_fitted(fitted, read, options, given)
+          and is_printed_as(fitted, printed, move, options)
+          and (if fit.is_covered(fitted, given) { fit.is_covered(printed, given) })
+      }
+    }
   }
 
-  // It's never over five points less true than a layout that was tried and that the stock covers.
-  claim before report.describe(printed, given, _, _) {
-    any sett.parse(_) returned read { fit.is_true_enough(printed, read, options.center, given) }
+  claim before report.describe(_, given, _, _) {
+    any requested_supply(_, _) returned requested { identical(given, requested) }
   }
 
   // The plan that's printed is the one that was drawn, and it's printed only once that's saved.

@@ -24,6 +24,8 @@ pub fn threads_in(inches: Inches, density: Density, unit: Unit) -> Threads? {
 
 // Returns the inches that the threads take, in tenths. A half goes up.
 pub fn tenths_of_inch(threads: Threads, density: Density) -> Int {
+  claim -density.units < 2 * (result * density.units - threads * 10_000) <= density.units
+
   (threads * 20_000 + density.units) / (2 * density.units)
 }
 

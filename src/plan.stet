@@ -37,9 +37,9 @@ pub type Plan {
     @reduced.is_in_pairs() and @warp.is_in_pairs() and @weft.is_in_pairs()
   }
 
-// Returns the same sett and warp, with a weft of another length.
+// Returns the same sett and warp, with a weft of another length that holds every stripe.
 pub fn Plan.with_picks(self, picks: Threads) -> Plan {
-  require not @scarf.unit.splits(picks)
+  require picks >= span(@reduced), not @scarf.unit.splits(picks)
 
   Plan { ..self, scarf: Scarf { ..@scarf, picks }, weft: wind(@reduced, picks) }
 }
