@@ -36,6 +36,14 @@ grep -q 'Each edge has a single thread left over' plan
 "$PROGRAM" $(head -n 12500 sett) --threads 100000 --length 99.99 --epi 1000 --pairs > plan
 grep -q 'It would end well at 99954 or 99998 picks' plan
 
+# The two wefts that end poorly can be moved.
+"$PROGRAM" $(head -n 25000 sett) --threads 100000 --thinnest 1 --length 99.99 --epi 1000 \
+  --end-well > plan
+grep -q '^Weft: 99994 picks' plan
+"$PROGRAM" $(head -n 12500 sett) --threads 100000 --length 99.99 --epi 1000 --pairs \
+  --end-well > plan
+grep -q '^Weft: 99998 picks' plan
+
 # A picture that's refused leaves nothing behind, not even a hidden file, and spares the old one.
 mkdir pictures
 echo 'as it was' > pictures/old.ppm
