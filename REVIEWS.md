@@ -41,3 +41,46 @@ README.md or NOTES.md allows each of these, but each could hurt. The worst comes
    `K4 R24 K24 Y4 K24 R24 --threads 120` takes its last R24 as a pivot, and plans another tartan.
 8. **An interrupted save leaves a hidden file,** which can be large. Interrupting
    `SHORT --threads 3535 --out big.ppm` after 0.3 s left one of 115 MB.
+
+## 2027-01-07, a second look: the search, the options and the files
+**No bug was found.**
+
+### What was tried
+- 8,000 random requests against a separate model of the search, which the last review left out. It
+  checked the sett and pivot that were chosen, the second choice for the stock, the width that's
+  named for a scarf that's too narrow, "thin line kept", and the printed repeats and percentage.
+  The stock changed over 1,200 of the layouts. All agreed, taking either layout on an exact tie.
+- The 201 scales against every scale in their range, for six setts at 40 to 600 threads. The search
+  never missed a better edge. It can miss a layout that the stock covers (2, below).
+- 1,019 moved wefts, asked for again by their picks. Each gave the same plan. For their inches, see 3.
+- About 50 odd ways to write a number, an option or a sett, and 31 ways to write a color.
+- Saving to odd names, to standard output, and through hard, dangling and circular links. Printing
+  to a closed or full output. Looking at the picture at zooms 2, 3 and 4.
+- 20,000 yarns, each with its own `--stock` or `--color` (under 4 s), and the largest yardage.
+
+### For the owner to decide
+None of these breaks a written rule, but each could hurt. The worst comes first. `LONG` and `SHORT`
+are as above.
+
+1. **"Short by" can be far more than you'd have to buy.** `LONG --width 10 --length 60 --epi 20
+   --stock R=360` says that red is **short by 44**. With `R=361` it succeeds, with a smaller sett
+   and a narrow stripe at the edge. Should a shortage also name the least that would do?
+2. **A shortage can be reported though a layout in the search's range is covered.** `K40 R42
+   --width 18 --length 60 --epi 20 --stock R=740` exits with 1, short by 107. `K/40 R/41` is that
+   sett at 98.8%, and needs just 740, but it lies between two of the scales that are tried. This is
+   rare, and takes a stock just under what the thriftiest tried layout needs, which is 750 here.
+3. **The inches of a moved weft can end poorly if you ask for them.** `SHORT --width 11 --length 60
+   --epi 30 --end-well` gives 1796 picks and says "It's now 59.9 inches". `--length 59.9` gives 1797,
+   and ends in a single pick of black. Of the 1,019 moves, 289 came back with other picks, and 161
+   ended poorly. The ticket asks for one decimal, so keep the picks, or add `--end-well` again.
+4. **A stray word after an option becomes a stripe.** `SHORT --width 9 --length 72 --epi 12
+   --stock R=500 K100`, a slip for `--stock K=100`, adds a pivot of 100 black threads. It plans
+   another tartan, leaves black unchecked and exits with 0. The sett's table does show the stripe.
+5. **A sett that fits can lose over a quarter of its size, and no option keeps it as it is.**
+   `R96 G42 R16 G18 K2 W6 --threads 265` goes from a repeat of 258 to 187, for a good edge. Neither
+   `--center` keeps it, and the plan doesn't say that it would have fitted.
+6. **`--out scarf.svg` and `--out scarf.png` save a PPM under that name,** with no warning.
+7. **The last of two values wins, with no warning.** `--threads 100 --threads 120` plans 120, and
+   `--waste 36 --waste 0` allows no waste. A yarn that's given twice in `--stock` is refused.
+8. **The plan is lost if it's sent to the picture's file.** `SHORT --threads 100 --out a > a` leaves
+   only the picture, and exits with 0.
