@@ -44,6 +44,17 @@ test "a sett may be one argument or several" with scenarios {
   })
 }
 
+fn apart(word: Str, previous: Str) -> CommandResult {
+  refusal("{word} stands apart from {previous}, but the sett's words must stand together")
+}
+
+test "a stray word after an option isn't taken for a stripe" with scenarios {
+  with_tool(() => {
+    expect run_command("K4 R24 K24 Y4 --width 9 --length 72 --epi 12 --stock R=500 K100")
+      == apart("K100", "Y4")
+  })
+}
+
 test "a mistake in the sett is explained" with scenarios {
   with_tool(() => {
     expect run_command("K4 R0 -t 26") == refusal("stripe 2 should have from 1 to 100000 threads")
