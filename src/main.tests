@@ -55,6 +55,52 @@ test "a stray word after an option isn't taken for a stripe" with scenarios {
   })
 }
 
+// Each option, with each way to join a value to it.
+const option_uses: List<Text> = [
+  "--threads 60", "--threads=60", "-t 60", "-t60", "--width 6", "--length 7", "--end-well",
+  "--epi 12", "--stock R=500", "--stock=R=500", "--waste 0", "--waste -0", "--repeats 2",
+  "--thinnest 3", "--center last", "--pairs", "--out a.ppm", "-o a.ppm", "-oa.ppm", "--zoom 1",
+  "--color R=pink",
+]
+
+test "every option in the help has a use to try" with scenarios {
+  with_tool(() => {
+    for word in run_command("--help").stdout.words() {
+      if word.starts_with("--") and word != "--help" {
+        expect option_uses.any(use => use.cut(' ').0 == word)
+      }
+    }
+  })
+}
+
+test "options may come before or after the sett's words, but never between them" with scenarios {
+  (words, option) = (["K4", "R24", "B24", "Y4"], each(option_uses))
+  rest = if option.starts_with("--width") {
+    "--length 6 --epi 10"
+  } else {
+    "-t 60 --length 6 --epi 10"
+  }
+
+  // Each goes before the word at this position, or after the last.
+  (option_at, rest_at) = (each(0..=4), each(0..=4))
+  var line = List<Text>()
+  for at in 0..=4 {
+    if at == option_at { line.push(option) }
+    if at == rest_at { line.push(rest) }
+    if at < 4 { line.push(words[at]) }
+  }
+
+  with_tool(() => {
+    ran = run_command(line.join(" "))
+    if [option_at, rest_at].filter(at => 0 < at < 4).min() is some(gap) {
+      expect ran == apart(words[gap], words[gap - 1]) and read_file_bytes("a.ppm") is none
+    } else {
+      options = if option_at <= rest_at { "{option} {rest}" } else { "{rest} {option}" }
+      expect ran.exit_code == 0 and ran == run_command("{words.join(" ")} {options}")
+    }
+  })
+}
+
 test "a mistake in the sett is explained" with scenarios {
   with_tool(() => {
     expect run_command("K4 R0 -t 26") == refusal("stripe 2 should have from 1 to 100000 threads")
