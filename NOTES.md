@@ -36,6 +36,8 @@ of the new length, and that the exit code doesn't change. Near a limit, those ca
 
 ## Other rules that a user would notice
 - Only mirrored setts are read. They need two stripes or more, and neighbors need different yarns.
+- A word that stands apart is the first one after an option that follows some of the sett. The
+  message names the word before the gap too, since either may be the slip. `--` isn't an option.
 - A pivot's count is its whole width, so `K/4` is four threads in the cloth. A sett that gives half
   counts needs its two pivots doubled before it's entered.
 - A yarn's code is one or more letters, in either case. Lengths are in inches and yards only.

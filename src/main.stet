@@ -11,6 +11,7 @@ import ./report
 import ./sett { Sett, Threads, max_threads }
 import ./unit { Unit }
 import ./weave
+import ./words
 import ./yardage { Supply, Waste, Yards }
 
 type Words = List<Text> where it.size > 0
@@ -52,6 +53,14 @@ data ShortOfYarn {}
 
 // Options that can't be used as they were given.
 data Misuse { message: LogLine }
+
+// A word that stands apart is most likely a slip, and would be read as another stripe.
+fn check_sett_is_together() {
+  gap = words.first_gap(Env.args().map(argument => "{argument}")) else return
+  fail Misuse {
+    message: "the sett's words must stand together, but {gap.after} stands apart from {gap.before}",
+  }
+}
 
 fn requested_scarf(options: Options) -> Scarf {
   unit: Unit = if options.pairs { :pair } else { :single }
@@ -228,6 +237,7 @@ fn run(options: Options) {
     }
   }
 
+  check_sett_is_together()
   tartan = sett.parse(options.sett.join(" "))
   dyes = by_yarn("--color", options.color, tartan)
   scarf = requested_scarf(options)

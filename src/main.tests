@@ -45,13 +45,29 @@ test "a sett may be one argument or several" with scenarios {
 }
 
 fn apart(word: Str, previous: Str) -> CommandResult {
-  refusal("{word} stands apart from {previous}, but the sett's words must stand together")
+  refusal("the sett's words must stand together, but {word} stands apart from {previous}")
 }
 
 test "a stray word after an option isn't taken for a stripe" with scenarios {
   with_tool(() => {
     expect run_command("K4 R24 K24 Y4 --width 9 --length 72 --epi 12 --stock R=500 K100")
       == apart("K100", "Y4")
+  })
+}
+
+test "a stray word is named even if it wouldn't do as a stripe" with scenarios {
+  with_tool(() => {
+    (word, named) = each(("R100", "R100"), ("K=100", `"K=100"`), ("60", "60"), ("-3", "-3"))
+    expect run_command("K4 R24 -t 60 {word}") == apart(named, "R24")
+  })
+}
+
+test "-- isn't an option, and all that follows it is in the sett" with scenarios {
+  with_tool(() => {
+    expect run_command(each("-t 60 -- K4 R24", "-t 60 K4 -- R24")) == run_command("K4 R24 -t 60")
+    expect run_command("K4 R24 -t 60 -- K100") == apart("K100", "R24")
+    expect run_command("-t 60 -- K4 --pairs R24")
+      == refusal("stripe 2 should be a yarn's letters and a count, such as R24")
   })
 }
 
