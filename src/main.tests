@@ -705,6 +705,21 @@ test "a weft moves though the yarn is short, and a shortage is that of the new l
   })
 }
 
+test "a move doesn't make a second yarn short" with scenarios {
+  with_tool(() => {
+    // K is short as it is. The nearer length is 869 picks, which takes 229 yards of R.
+    scarf = "K4 R24 K24 Y4 --width 9 --length 72 --epi 12 --center first"
+    ran = run_command("{scarf} --stock K=265 --stock R=227 --end-well")
+    expect ran.exit_code == 1 and printout.read(ran.stdout).picks == 855
+    expect ran.stdout.ends_with("""
+      K       60    447    294    265  short by 29
+      R       42    378    224    227
+      Y        6     30     26      ?
+
+      """)
+  })
+}
+
 test "the picture's limit applies to the new length" with scenarios {
   with_tool(() => {
     // At this zoom, 3239 picks are the most that fit, and the weft moves to 3244.
