@@ -20,10 +20,17 @@ pub spec fn is_moved(moved: Plan, plan: Plan) -> Bool {
     })
 }
 
+// Each yarn that was enough before the move still is, whether or not the others were.
+pub spec fn makes_no_yarn_short(moved: Plan, plan: Plan, supply: Supply) -> Bool {
+  every stripe in plan.reduced.stripes {
+    if supply.has_enough(stripe.yarn, plan) { supply.has_enough(stripe.yarn, moved) }
+  }
+}
+
 // Returns the plan with its weft moved, or none if the weft stays as it is.
 pub fn move_weft(plan: Plan, supply: Supply) -> Plan? {
   claim if result is some(moved) { is_moved(moved, plan) }
-  claim if result is some(moved) and supply.is_enough_for(plan) { supply.is_enough_for(moved) }
+  claim if result is some(moved) { makes_no_yarn_short(moved, plan, supply) }
   claim if looks.weft_ends_well(plan) or plan.weft.threads() < span(plan.reduced) { result is none }
 
   picks = try plan.scarf.picks

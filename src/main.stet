@@ -198,13 +198,13 @@ spec fn is_printed_as(fitted: Plan, printed: Plan, move: report.Move?, options: 
 fn run(options: Options) {
   // A plan is fitted to the sett, the scarf and the stock that were asked for, and it's never over
   // five points less true than a layout that was tried and that the stock covers. That's the plan
-  // that's printed, but for a weft that --end-well has moved, and a move causes no shortage.
+  // that's printed, but for a weft that --end-well has moved, and a move makes no yarn short.
   claim before report.describe(printed, given, _, move) {
     any sett.parse(_) returned read {
       any fitted: Plan {
         is_fitted(fitted, read, options, given)
           and is_printed_as(fitted, printed, move, options)
-          and (if fit.is_covered(fitted, given) { fit.is_covered(printed, given) })
+          and (if given is some(known) { ending.makes_no_yarn_short(printed, fitted, known) })
       }
     }
   }

@@ -847,7 +847,7 @@ fn check_end_well(request: Request, surpluses: Surpluses) {
   (asked, printed) = (printout.read(plain.stdout), printout.read(ran.stdout))
   request.check(asked, stock)
 
-  if request.moved_picks(asked, stock) is some(picks) {
+  if request.moved_picks(asked) is some(picks) {
     request.check_moved(printed, picks, stock)
     expect before_weft(ran) == before_weft(plain)
     expect ran.exit_code == if printed.is_short() { 1 } else { 0 }
@@ -867,6 +867,15 @@ test "--end-well moves the weft to a length that was named, and keeps the sett a
 test "--end-well does so for a long weft, with no yarn to spare" (drawn: Request) with scenarios {
   request = Request { ..drawn, length: 12, epi: 12 }
   with_tool(() => check_end_well(request, [0, 0, 0, 0, 0]))
+}
+
+type YarnPlace = Int where 0 <= it <= 4
+
+test "--end-well does so when one yarn is short already" (drawn: Request, short: YarnPlace)
+    with scenarios {
+  request = Request { ..drawn, length: 12, epi: 12 }
+  surpluses: Surpluses = List.filled_by(5, at => if at == short { -3 } else { 0 })
+  with_tool(() => check_end_well(request, surpluses))
 }
 
 type SmallZoom = Int where 1 <= it <= 3

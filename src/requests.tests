@@ -208,16 +208,21 @@ fn Request.check_weft_ends(self, printed: Printout, picks: Int) {
 }
 
 // Returns where --end-well should move the weft of the plan that was printed without it.
-pub fn Request.moved_picks(self, asked: Printout, stock: Stock) -> Int? {
+pub fn Request.moved_picks(self, asked: Printout) -> Int? {
   picks = try asked.picks
   asked.better_picks
-    .filter(better => asked.is_short() or @is_covered_at(better, asked, stock))
+    .filter(better => @new_shortages(better, asked).is_empty())
     .min_by(better => ((better - picks).abs(), -better))
 }
 
-fn Request.is_covered_at(self, picks: Int, printed: Printout, stock: Stock) -> Bool {
-  (warp, weft) = (threads_of(printed.warp()), mirrored(printed.sett, picks))
-  stock.all((yarn, yards) => @yards_of(yarn, warp, weft) <= yards)
+// Returns each yarn that's enough for the plan but not for these picks, and the yards that it
+// lacks.
+fn Request.new_shortages(self, picks: Int, asked: Printout) -> List<(Text, Int)> {
+  (warp, weft) = (threads_of(asked.warp()), mirrored(asked.sett, picks))
+  asked.yarns.filter_map(yarn => {
+    (stock, needed) = (try yarn.stock, @yards_of(yarn.name, warp, weft))
+    if yarn.yards <= stock < needed { (yarn.name, needed - stock) } else { none }
+  })
 }
 
 // The weft has to have these picks and end well, and the yards have to be those of that weft.

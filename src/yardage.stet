@@ -37,15 +37,18 @@ spec fn is_enough(yards: Int, ends: Int, picks: Int, plan: Plan, supply: Supply)
   yards * 36 * 100 * supply.density.units >= ends * end + picks * pick
 }
 
+// There's enough of this yarn, if its stock is known.
+pub spec fn Supply.has_enough(self, yarn: Text, plan: Plan) -> Bool {
+  if @stock.get(yarn) is some(yards) {
+    ends = threads_of(yarn, plan.warp, plan.reduced)
+    picks = threads_of(yarn, plan.weft, plan.reduced)
+    is_enough(yards, ends, picks, plan, self)
+  }
+}
+
 // There's enough of every yarn in the sett whose stock is known.
 pub spec fn Supply.is_enough_for(self, plan: Plan) -> Bool {
-  every stripe in plan.reduced.stripes {
-    if @stock.get(stripe.yarn) is some(yards) {
-      ends = threads_of(stripe.yarn, plan.warp, plan.reduced)
-      picks = threads_of(stripe.yarn, plan.weft, plan.reduced)
-      is_enough(yards, ends, picks, plan, self)
-    }
-  }
+  every stripe in plan.reduced.stripes { @has_enough(stripe.yarn, plan) }
 }
 
 // Returns a Need for each yarn, in the sett's order.
