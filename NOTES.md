@@ -1,17 +1,7 @@
 # Notes
 
 ## Open questions
-The ticket for `--end-well` says that the weft moves to the nearer length, that the yards are those
-of the new length, and that the exit code doesn't change. Near a limit, those can't all be so.
-- **What if my stock covers the length that I asked for, but not the nearer one?** Moving there and
-  exiting with 0 would break rule 7. For now, the weft can't move to that length. It moves to the
-  other that the remark would name, or stays if there's none. Would I rather have the nearer length,
-  with a shortage and exit code 1?
-- **What if my stock is short for the length that I asked for, but covers the new one?** Exit code 1
-  would report a shortage that the plan doesn't have, which README.md promises never happens. For
-  now, the weft moves and the exit code is 0.
-- **What if the move takes the picture across its limit?** For now, the limit applies to the picture
-  of the new length, so the move can bring a refusal or avoid one. `--zoom` never changes the plan.
+None.
 
 ## Rules that must always hold
 1. No stripe disappears. Each one is in the warp, whole, on both sides of the center. So it is in
@@ -33,6 +23,7 @@ of the new length, and that the exit code doesn't change. Near a limit, those ca
 12. A weft that was moved ends well, with equal ends and every stripe whole on both sides.
 13. `--end-well` never changes the sett or the warp, which may be on my loom already.
 14. Without `--end-well`, the weft is never moved.
+15. A move never makes a yarn short that was enough for the length I asked for.
 
 ## Other rules that a user would notice
 - Only mirrored setts are read. They need two stripes or more, and neighbors need different yarns.
@@ -103,7 +94,8 @@ With `--end-well`:
 - A weft that ends poorly moves to the nearer of the lengths that its remark would name, or to the
   longer on a tie. One that ends well stays, even if its ends are unequal or odd. So does one that's
   too short to hold every stripe.
-- A move never causes a shortage, as the first open question says. If the yarn is short already, the
-  stock doesn't limit the move.
+- The exit code follows the printed plan, so a move to a shorter weft can turn 1 into 0.
+- The picture's limit applies to the new length, so a move can bring a refusal or avoid one.
+  `--zoom` never changes the plan.
 - The line that replaces the remark gives the picks that `--length` came to, and the new picks
   divided by `--epi`, always with one decimal. A half goes up.

@@ -43,8 +43,14 @@ pub fn move_weft(plan: Plan, supply: Supply) -> Plan? {
   move_to(first, plan, supply) else move_to(second, plan, supply)
 }
 
-// The layout may have been chosen to suit the stock, so a move mustn't make the yarn run short.
+// The layout may have been chosen to suit the stock, so a move mustn't make a yarn run short.
 fn move_to(picks: Threads?, plan: Plan, supply: Supply) -> Plan? {
   moved = plan.with_picks(try picks)
-  if supply.covers(plan) and not supply.covers(moved) { none } else { moved }
+  if new_shortfalls(moved, plan, supply).is_empty() { moved } else { none }
+}
+
+// Leaves out the yarns that were short before the move, since those never limit it.
+fn new_shortfalls(moved: Plan, plan: Plan, supply: Supply) -> Map<Text, Int> {
+  short_already = supply.shortfalls(plan)
+  supply.shortfalls(moved).filter((yarn, _) => not short_already.has(yarn))
 }

@@ -88,6 +88,12 @@ pub fn Supply.covers(self, plan: Plan) -> Bool {
   needs(plan, self).all(need => need.shortfall() == 0)
 }
 
+// Returns the yards that the weaver has to find of each yarn that's short.
+pub fn Supply.shortfalls(self, plan: Plan) -> Map<Text, Int> {
+  short = needs(plan, self).filter(need => need.shortfall() > 0)
+  Map.of(short, need => (need.yarn, need.shortfall()))
+}
+
 fn threads_by_yarn(winding: Winding, sett: Sett) -> Map<Text, Int> {
   claim every yarn: Text { (result.get(yarn) else 0) == threads_of(yarn, winding, sett) }
 
