@@ -685,8 +685,45 @@ test "a weft stays if its only move would make the yarn run short" with scenario
   with_tool(() => {
     scarf = "{narrow_scarf} --length 26 --epi 2 --stock K=74"
     ran = run_command("{scarf} --end-well")
-    expect ran.exit_code == 0 and ran.stdout.contains("It would end well at 58 picks.")
-    expect ran == run_command(scarf)
+    remark = "It would end well at 58 picks.\n"
+    reason = "At 58 picks, K would be short by 9 yards.\n"
+    expect ran.exit_code == 0 and ran.stdout.contains(remark + reason)
+    expect CommandResult { ..ran, stdout: ran.stdout.replace(reason, "") } == run_command(scarf)
+  })
+}
+
+test "a weft that the stock sends to the farther length says why" with scenarios {
+  with_tool(() => {
+    scarf = "{stewart_sett} --width 8 --length 60 --epi 8 --end-well"
+    (yards, remarks) = each(
+      (104, "48.5 inches.\nAt 492 picks, R would be short by 4 yards.\n"),
+      (107, "48.5 inches.\nAt 492 picks, R would be short by 1 yard.\n"),
+      (108, "61.5 inches.\n"),
+    )
+    ran = run_command("{scarf} --stock R={yards}")
+    expect ran.exit_code == 0
+    expect ran.stdout.contains(
+      "\nThe weft was moved from 480 picks to end well. It's now {remarks}\n"
+    )
+  })
+}
+
+test "each yarn that keeps a weft from moving is named, before the word on the shuttle"
+    with scenarios {
+  with_tool(() => {
+    scarf = "K4 R24 K24 Y4 --threads 92 --pairs --end-well --center first --length 8 --epi 10"
+    ran = run_command("{scarf} --stock Y=5 --stock R=43 --stock K=59")
+    expect ran.exit_code == 0
+    expect ran.stdout.contains("""
+      Weft: 80 picks, from top to bottom
+      K1 Y2 K18 R18 K2 R18 K18 Y2 K1
+      The weft ends poorly. It would end well at 90 picks.
+      At 90 picks, K would be short by 5 yards.
+      At 90 picks, R would be short by 2 yards.
+      The first stripe is odd, so start its shuttle from the other side.
+
+
+      """)
   })
 }
 
@@ -712,6 +749,11 @@ test "a move doesn't make a second yarn short" with scenarios {
     ran = run_command("{scarf} --stock K=265 --stock R=227 --end-well")
     expect ran.exit_code == 1 and printout.read(ran.stdout).picks == 855
     expect ran.stdout.ends_with("""
+      The weft was moved from 864 picks to end well. It's now 71.3 inches.
+      At 869 picks, R would be short by 2 yards.
+
+      Yarn, with 10% take-up and 24 inches of loom waste
+      Yarn  Ends  Picks  Yards  Stock
       K       60    447    294    265  short by 29
       R       42    378    224    227
       Y        6     30     26      ?
