@@ -889,12 +889,15 @@ fn check_end_well(request: Request, surpluses: Surpluses) {
   (asked, printed) = (printout.read(plain.stdout), printout.read(ran.stdout))
   request.check(asked, stock)
 
+  reasons = request.ruled_out_lines(asked)
   if request.moved_picks(asked) is some(picks) {
-    request.check_moved(printed, picks, stock)
+    request.check_moved(printed, picks, stock, reasons)
     expect before_weft(ran) == before_weft(plain)
     expect ran.exit_code == if printed.is_short() { 1 } else { 0 }
   } else {
-    expect ran == plain
+    // Only the remark on the weft's ends can close with these words.
+    explained = plain.stdout.replace(" picks.\n", " picks.\n{reasons}")
+    expect ran == CommandResult { ..plain, stdout: explained }
   }
 }
 

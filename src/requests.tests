@@ -209,10 +209,24 @@ fn Request.check_weft_ends(self, printed: Printout, picks: Int) {
 
 // Returns where --end-well should move the weft of the plan that was printed without it.
 pub fn Request.moved_picks(self, asked: Printout) -> Int? {
+  nearest_to(asked, asked.better_picks.filter(better => @new_shortages(better, asked).is_empty()))
+}
+
+// Returns what --end-well should say of the length that the weft would move to with no stock.
+pub fn Request.ruled_out_lines(self, asked: Printout) -> Text {
+  wanted = nearest_to(asked, asked.better_picks) else return ""
+  @new_shortages(wanted, asked)
+    .map(((yarn, yards)) => "At {wanted} picks, {short_by(yarn, yards)}\n")
+    .join("")
+}
+
+fn nearest_to(asked: Printout, lengths: [Int]) -> Int? {
   picks = try asked.picks
-  asked.better_picks
-    .filter(better => @new_shortages(better, asked).is_empty())
-    .min_by(better => ((better - picks).abs(), -better))
+  lengths.min_by(length => ((length - picks).abs(), -length))
+}
+
+fn short_by(yarn: Str, yards: Int) -> Text {
+  "{yarn} would be short by " + if yards == 1 { "1 yard." } else { "{yards} yards." }
 }
 
 // Returns each yarn that's enough for the plan but not for these picks, and the yards that it
@@ -226,7 +240,7 @@ fn Request.new_shortages(self, picks: Int, asked: Printout) -> List<(Text, Int)>
 }
 
 // The weft has to have these picks and end well, and the yards have to be those of that weft.
-pub fn Request.check_moved(self, printed: Printout, picks: Int, stock: Stock) {
+pub fn Request.check_moved(self, printed: Printout, picks: Int, stock: Stock, reasons: Str) {
   expect printed.picks == picks and printed.picks_wanted is none
   check_mirrored(printed.weft, printed.sett, picks)
   check_weft_has_every_stripe(printed, picks)
@@ -237,7 +251,8 @@ pub fn Request.check_moved(self, printed: Printout, picks: Int, stock: Stock) {
 
   inches = Tenths.from_ratio(picks, @epi, :half_up) else panic("a scarf isn't that long")
   asked = @picks() else panic("there's no length")
-  expect printed.move == "from {asked} picks to end well. It's now {inches} inches."
+  expect printed.move
+    == "from {asked} picks to end well. It's now {inches} inches.\n{reasons}".trim()
 }
 
 fn Request.ends_well(self, printed: Printout, picks: Int) -> Bool {
