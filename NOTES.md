@@ -94,6 +94,8 @@ With `--end-well`:
 - A weft that ends poorly moves to the nearer of the lengths that its remark would name, or to the
   longer on a tie. One that ends well stays, even if its ends are unequal or odd. So does one that's
   too short to hold every stripe.
+- The lines on a length that's ruled out come straight after the line on the move or the poor end,
+  in the yarn table's order. They're about the printed sett, and never appear without `--end-well`.
 - The exit code follows the printed plan, so a move to a shorter weft can turn 1 into 0.
 - The picture's limit applies to the new length, so a move can bring a refusal or avoid one.
   `--zoom` never changes the plan.

@@ -3,7 +3,7 @@ import ./looks
 import ./plan { Plan }
 import ./sett { Threads }
 import ./winding { span }
-import ./yardage { Supply }
+import ./yardage { Shortage, Supply }
 
 // Only the weft differs, and it ends well, with equal ends and every stripe whole on both sides.
 pub spec fn is_moved(moved: Plan, plan: Plan) -> Bool {
@@ -41,6 +41,13 @@ pub fn move_weft(plan: Plan, supply: Supply) -> Plan? {
     shorter is some(below) and longer is some(above) and picks - below < above - picks
   (first, second) = if is_shorter_nearer { (shorter, longer) } else { (longer, shorter) }
   move_to(first, plan, supply) else move_to(second, plan, supply)
+}
+
+// If the stock rules out the length that the weft would move to without it, returns the reason.
+pub fn ruled_out(plan: Plan, supply: Supply) -> Shortage? {
+  wanted = try move_weft(plan, Supply { ..supply, stock: Map() })
+  yards = new_shortfalls(wanted, plan, supply)
+  if yards.is_empty() { none } else { Shortage { picks: try wanted.scarf.picks, yards } }
 }
 
 // The layout may have been chosen to suit the stock, so a move mustn't make a yarn run short.

@@ -12,7 +12,7 @@ import ./sett { Sett, Threads, max_threads }
 import ./unit { Unit }
 import ./weave
 import ./words
-import ./yardage { Supply, Waste, Yards }
+import ./yardage { Shortage, Supply, Waste, Yards }
 
 type Words = List<Text> where it.size > 0
 
@@ -199,7 +199,7 @@ fn run(options: Options) {
   // A plan is fitted to the sett, the scarf and the stock that were asked for, and it's never over
   // five points less true than a layout that was tried and that the stock covers. That's the plan
   // that's printed, but for a weft that --end-well has moved, and a move makes no yarn short.
-  claim before report.describe(printed, given, _, move) {
+  claim before report.describe(printed, given, _, move, _) {
     any sett.parse(_) returned read {
       any fitted: Plan {
         is_fitted(fitted, read, options, given)
@@ -209,12 +209,12 @@ fn run(options: Options) {
     }
   }
 
-  claim before report.describe(_, given, _, _) {
+  claim before report.describe(_, given, _, _, _) {
     any requested_supply(_, _) returned requested { identical(given, requested) }
   }
 
   // The plan that's printed is the one that was drawn, and it's printed only once that's saved.
-  claim before report.describe(printed, _, _, _) {
+  claim before report.describe(printed, _, _, _, _) {
     options.out is none or (last save_picture(_, drawn, _, _) returned _ and drawn == printed)
   }
 
@@ -230,7 +230,7 @@ fn run(options: Options) {
 
   // It ends well only if the stock covers the plan that it printed, and reports no false shortage.
   claim if succeeds { report.describe called }
-  claim every report.describe(printed, given, _, _) returned _ {
+  claim every report.describe(printed, given, _, _, _) returned _ {
     if given is some(known) {
       (if succeeds { known.is_enough_for(printed) })
         and (if fails ShortOfYarn(_) { not known.is_enough_for(printed) })
@@ -251,8 +251,9 @@ fn run(options: Options) {
     }
   }
 
-  var move: report.Move? = none
+  var move: report.Move? = none, ruled_out: Shortage? = none
   if options.end_well and scarf.picks is some(asked) and supply is some(known) {
+    ruled_out = ending.ruled_out(chosen, known)
     if ending.move_weft(chosen, known) is some(moved) {
       chosen = moved
       move = report.Move { from: asked, density: known.density }
@@ -260,7 +261,7 @@ fn run(options: Options) {
   }
 
   if options.out is some(file) { save_picture(file.path(), chosen, dyes, options.zoom) }
-  io.write_stdout(report.describe(chosen, supply, is_changed_for_stock, move))
+  io.write_stdout(report.describe(chosen, supply, is_changed_for_stock, move, ruled_out))
   if supply is some(known) and not known.covers(chosen) { fail ShortOfYarn {} }
 }
 

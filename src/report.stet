@@ -8,7 +8,7 @@ import ./scale
 import ./sett { Sett, Threads }
 import ./unit { Unit }
 import ./winding { Winding, span }
-import ./yardage { Supply, needs, take_up_percent }
+import ./yardage { Shortage, Supply, needs, take_up_percent }
 
 const line_width = 72.0
 
@@ -21,7 +21,13 @@ const odd_first_stripe = "The first stripe is odd, so start its shuttle from the
 pub data Move { from: Threads, density: Density }
 
 // The yarn is listed only if there's a supply to work it out from.
-pub fn describe(plan: Plan, supply: Supply?, is_changed_for_stock: Bool, move: Move?) -> Text {
+pub fn describe(
+  plan: Plan,
+  supply: Supply?,
+  is_changed_for_stock: Bool,
+  move: Move?,
+  ruled_out: Shortage?,
+) -> Text {
   proved require if is_changed_for_stock { supply is some(known) and known.is_enough_for(plan) }
 
   var sections: List<Text> = [
@@ -29,7 +35,7 @@ pub fn describe(plan: Plan, supply: Supply?, is_changed_for_stock: Bool, move: M
     layout(plan),
     winding_list(plan.reduced, plan.warp, plan.scarf.unit),
   ]
-  if plan.scarf.picks is some(picks) { sections.push(weft_order(plan, picks, move)) }
+  if plan.scarf.picks is some(picks) { sections.push(weft_order(plan, picks, move, ruled_out)) }
   if supply is some(known) { sections.push(yarn_table(plan, known)) }
   if is_changed_for_stock { sections.insert(0, changed_for_stock) }
   sections.join("\n")
@@ -115,12 +121,25 @@ fn as_pairs(threads: Int) -> Text {
 }
 
 // The weft is several times as long a list as the warp, so it's set as a paragraph.
-fn weft_order(plan: Plan, picks: Threads, move: Move?) -> Text {
+fn weft_order(plan: Plan, picks: Threads, move: Move?, ruled_out: Shortage?) -> Text {
   words = plan.weft.runs.map(run => "{plan.reduced.stripes[run.stripe].yarn}{run.threads}")
   lines = wrapping.at_spaces(words.join(" "), line_width, line => F64(line.size))
   shuttle = if plan.scarf.unit.splits(plan.weft.runs[0].threads) { odd_first_stripe } else { "" }
   remark = if move is some(made) { move_remark(made, picks) } else { weft_remark(plan, picks) }
-  "Weft: {picks} picks, from top to bottom\n" + lines.join("\n") + "\n" + remark + shuttle
+  reason = ruled_out.map(shortage => shortage_lines("At", shortage, plan)) else ""
+  "Weft: {picks} picks, from top to bottom\n" + lines.join("\n") + "\n" + remark + reason + shuttle
+}
+
+// Gives a line to each yarn that would be short, in the order of the printed plan's yarn table.
+fn shortage_lines(opening: Str, shortage: Shortage, printed: Plan) -> Text {
+  var lines = ""
+  for yarn in printed.reduced.yarns() {
+    yards = shortage.yards.get(yarn) else continue
+    noun = if yards == 1 { "yard" } else { "yards" }
+    lines.add("{opening} {shortage.picks} picks, {yarn} would be short by {yards} {noun}.\n")
+  }
+
+  lines
 }
 
 fn move_remark(move: Move, picks: Threads) -> Text {

@@ -73,6 +73,9 @@ pub spec fn Sett.is_in_pairs(self) -> Bool {
   every stripe in @stripes { stripe.threads % 2 == 0 }
 }
 
+// Returns each yarn once, in the order of its first stripe.
+pub fn Sett.yarns(self) -> List<Text> { Set.of(@stripes.map(stripe => stripe.yarn)).keys() }
+
 // Returns the same tartan, listed from its other pivot.
 pub fn Sett.flipped(self) -> Sett { Sett { stripes: @stripes.reversed() } }
 

@@ -1,7 +1,7 @@
 // Works out how much of each yarn a plan takes, and sets that against the weaver's stock.
 import ./measure { Density }
 import ./plan { Plan }
-import ./sett { Sett }
+import ./sett { Sett, Threads }
 import ./winding { Winding }
 
 // A thread bends over and under the others, so it's this much longer than the cloth.
@@ -23,6 +23,9 @@ pub data Need { yarn: Text, ends: Int, picks: Int, yards: Int, in_stock: Yards? 
 pub fn Need.shortfall(self) -> Int {
   if @in_stock is some(yards) and yards < @yards { @yards - yards } else { 0 }
 }
+
+// The yards of each yarn that the weaver would have to find, for a plan that has this many picks.
+pub data Shortage { picks: Threads, yards: Map<Text, Int> }
 
 spec fn threads_of(yarn: Text, winding: Winding, sett: Sett) -> Int {
   winding.runs.sum(run => if sett.stripes.get(run.stripe)?.yarn == yarn { run.threads } else { 0 })
@@ -74,8 +77,7 @@ pub fn needs(plan: Plan, supply: Supply) -> List<Need> {
 
   in_warp = threads_by_yarn(plan.warp, plan.reduced)
   in_weft = threads_by_yarn(plan.weft, plan.reduced)
-  yarns = Set.of(plan.reduced.stripes.map(stripe => stripe.yarn))
-  yarns.keys().map(yarn => {
+  plan.reduced.yarns().map(yarn => {
     (ends, picks) = (in_warp.get(yarn) else 0, in_weft.get(yarn) else 0)
     yards = yards_for(ends, picks, plan, supply)
     Need { yarn, ends, picks, yards, in_stock: supply.stock.get(yarn) }
