@@ -182,12 +182,16 @@ test "a good edge is still worth less than that" with scenarios {
   })
 }
 
+const changed_for_stock =
+  "The best-looking layout needs more yarn than you have, so here is one that doesn't.\n"
+
 test "the five points are measured from the truest layout that the stock covers" with scenarios {
   with_tool(() => {
     ran = run_command("{stewart_sett} --threads 104 --length 10 --epi 12 --stock R=56")
     expect ran.exit_code == 0
     expect ran.stdout.starts_with(
-      "The best-looking layout needs more yarn than you have, so here is one that doesn't.\n\n"
+      changed_for_stock
+        + "With the best-looking layout and 120 picks, R would be short by 5 yards.\n\n"
         + "Sett, from the center out: R/24 B3 K4 Y2 K2 W2 K2 G5 R3 K2 R2 W/2\n"
     )
     expect ran.stdout.contains("off by 10.2%.\nThe edges fall in a broad stripe.")
@@ -397,10 +401,59 @@ test "a layout that was changed to suit the stock says so" with scenarios {
     thrifty = run_command("K40 R40 --width 10 --length 60 --epi 20 --stock K=400")
     expect thrifty.exit_code == 0
     expect thrifty.stdout.starts_with(
-      "The best-looking layout needs more yarn than you have, so here is one that doesn't.\n\n"
+      changed_for_stock
+        + "With the best-looking layout and 1200 picks, K would be short by 84 yards.\n\n"
         + "Sett, from the center out: R/40 K/40\n"
     )
     expect thrifty.stdout.ends_with("K       80    600    384    400\n")
+  })
+}
+
+test "a layout that was changed says what would save the best-looking one" with scenarios {
+  with_tool(() => {
+    scarf = "{stewart_sett} --width 9 --length 66 --epi 12"
+    thrifty = run_command("{scarf} --stock R=205")
+    expect thrifty.exit_code == 0 and thrifty.stdout.contains("off by 17.1%")
+    expect thrifty.stdout.starts_with(
+      changed_for_stock
+        + "With the best-looking layout and 792 picks, R would be short by 20 yards.\n\nSett"
+    )
+
+    best = run_command("{scarf} --stock R=225").stdout
+    expect best.starts_with("Sett") and best.contains("off by 2.7%")
+  })
+}
+
+test "the best-looking layout's yards are for the length that was asked for" with scenarios {
+  with_tool(() => {
+    scarf = "{stewart_sett} --threads 124 --end-well --length 12 --epi 12"
+    ran = run_command("{scarf} --stock G=31 --stock R=73")
+    expect ran.exit_code == 0 and printout.read(ran.stdout).picks == 128
+    expect ran.stdout.starts_with(
+      changed_for_stock
+        + "With the best-looking layout and 144 picks, R would be short by 3 yards.\n"
+        + "With the best-looking layout and 144 picks, G would be short by 1 yard.\n\nSett"
+    )
+  })
+}
+
+test "the best-looking layout's yarns are in the printed table's order" with scenarios {
+  with_tool(() => {
+    // The best-looking layout has K in the center, so its own table would have B before Y.
+    ran = run_command("K4 R24 B24 Y4 -t 60 --length 10 --epi 12 --stock B=37 --stock Y=3")
+    expect ran.stdout.starts_with(
+      changed_for_stock
+        + "With the best-looking layout and 120 picks, Y would be short by 2 yards.\n"
+        + "With the best-looking layout and 120 picks, B would be short by 1 yard.\n\n"
+        + "Sett, from the center out: Y/"
+    )
+  })
+}
+
+test "over a thousand yards are written as in the yarn table" with scenarios {
+  with_tool(() => {
+    expect run_command("K40 R40 --width 10 --length 1000 --epi 20 --stock K=5600").stdout
+      .contains("\nWith the best-looking layout and 20000 picks, K would be short by 1203 yards.\n")
   })
 }
 
@@ -487,7 +540,8 @@ test "the stock chooses among layouts in pairs, and one thread alone is 0+1" wit
     )
     expect ran.exit_code == 0
     expect ran.stdout.starts_with(
-      "The best-looking layout needs more yarn than you have, so here is one that doesn't.\n\n"
+      changed_for_stock
+        + "With the best-looking layout and 120 picks, R would be short by 1 yard.\n\n"
         + "Sett, from the center out: K/2 R12 K12 Y/2\n"
     )
     expect ran.stdout.contains("""
