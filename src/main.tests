@@ -2,7 +2,7 @@
 import server/scenarios { CommandResult, read_file, read_file_bytes, run_command, write_file }
 import ./loom
 import ./printout { Printout }
-import ./requests { Request, Surpluses, stock_arguments, stock_near }
+import ./requests { Request, Surpluses, short_by, stock_arguments, stock_near }
 import ./samples { SmallCounts }
 
 fn with_tool(scene: fn()) { scenarios.run(main, autostart: false, scene) }
@@ -917,6 +917,44 @@ test "what's said of the stock is true of the printed plan" (drawn: Request, sur
       expect printed.steps == best.steps and printed.weft == best.weft
     }
   })
+}
+
+// Runs the request with a stock, and again with the yards that the plan names added to it.
+fn check_best_layout(request: Request, surpluses: Surpluses, options: Str) {
+  unchecked = run_command(request.arguments())
+  best = printout.read(unchecked.stdout)
+  var stock = stock_near(best, surpluses)
+  printed =
+    printout.read(run_command("{request.arguments()} {options} {stock_arguments(stock)}").stdout)
+  if not printed.says_stock_is_enough {
+    expect printed.preface == ""
+    return
+  }
+
+  picks = best.picks else panic("there's a length")
+  var lines = List<Text>()
+  for yarn in printed.yarns {
+    needed =
+      best.yarns.first_where(other => other.name == yarn.name)?.yards else panic("it's there")
+    if yarn.stock is some(yards) and yards < needed {
+      lines.push(
+        "With the best-looking layout and {picks} picks, {short_by(yarn.name, needed - yards)}"
+      )
+      stock[yarn.name] = needed
+    }
+  }
+
+  expect printed.preface == changed_for_stock + lines.join("\n") + "\n\n"
+  again = run_command("{request.arguments()} {options} {stock_arguments(stock)}")
+  expect again.exit_code == 0 and before_weft(again) == before_weft(unchecked)
+}
+
+test "adding the yards that are named gives the best-looking layout" (
+  drawn: Request,
+  surpluses: Surpluses,
+) with scenarios {
+  request = Request { ..drawn, length: drawn.length else 12 }
+  with_tool(() => check_best_layout(request, surpluses, each("", "--end-well")))
 }
 
 test "a weft of the picks that were named ends well" (drawn: Request) with scenarios {

@@ -13,6 +13,7 @@ pub data Step { band: Band, pairs: Text?, total: Int, note: Text }
 pub data Yarn { name: Text, ends: Int, picks: Int, yards: Int, stock: Int?, note: Text }
 
 pub data Printout {
+  preface: Text,               // all that comes before the sett
   says_stock_is_enough: Bool,  // it says that the layout was changed to one that the stock covers
   sett: List<Band>,
   changes: List<Change>,
@@ -42,6 +43,7 @@ pub fn read(stdout: Str) -> Printout {
   wanted = section(stdout, "That takes ")
   yarns = section(stdout, "Yarn, with ")
   Printout {
+    preface: stdout.cut_text("Sett, from").0,
     says_stock_is_enough: stdout.contains("so here is one that doesn't"),
     sett: bands(sett[0]),
     changes: sett[2..sett.size - 1].map(line => change(line)),

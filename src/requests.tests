@@ -225,7 +225,7 @@ fn nearest_to(asked: Printout, lengths: [Int]) -> Int? {
   lengths.min_by(length => ((length - picks).abs(), -length))
 }
 
-fn short_by(yarn: Str, yards: Int) -> Text {
+pub fn short_by(yarn: Str, yards: Int) -> Text {
   "{yarn} would be short by " + if yards == 1 { "1 yard." } else { "{yards} yards." }
 }
 
