@@ -24,6 +24,8 @@ None.
 13. `--end-well` never changes the sett or the warp, which may be on my loom already.
 14. Without `--end-well`, the weft is never moved.
 15. A move never makes a yarn short that was enough for the length I asked for.
+16. If the layout was changed for my stock, and I add just the yards that the plan names for the
+    best-looking one, I get that layout.
 
 ## Other rules that a user would notice
 - Only mirrored setts are read. They need two stripes or more, and neighbors need different yarns.
@@ -55,6 +57,8 @@ None.
 - The stock is the yards on hand of each yarn. If it doesn't cover the best plan, the choice is made
   again among the tried layouts that it covers, measuring from the truest of those, and printed with
   a remark. If it covers none, the best plan is printed with its shortages.
+- The lines on what the best-looking layout lacks are in the order of the printed yarn table, even
+  if that layout has the other pivot in the center. One yard is "1 yard", and thousands have no comma.
 - The weft has the warp's sett, centered along the length. Where it ends doesn't affect the fit. If
   it's too short to hold every stripe whole on both sides, a remark gives the picks that would.
 - Otherwise the weft's ends are judged as the warp's edges are. If either isn't good, a remark names

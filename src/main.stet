@@ -243,11 +243,11 @@ fn run(options: Options) {
   scarf = requested_scarf(options)
   supply = requested_supply(options, tartan)
 
-  var chosen = fit.fit(tartan, scarf, options.center), is_changed_for_stock = false
-  if supply is some(known) and not known.covers(chosen) {
+  var chosen = fit.fit(tartan, scarf, options.center), passed_over: Shortage? = none
+  if scarf.picks is some(asked) and supply is some(known) and not known.covers(chosen) {
     if fit.fit_to_stock(tartan, scarf, options.center, known) is some(thriftier) {
+      passed_over = Shortage { picks: asked, yards: known.shortfalls(chosen) }
       chosen = thriftier
-      is_changed_for_stock = true
     }
   }
 
@@ -261,7 +261,7 @@ fn run(options: Options) {
   }
 
   if options.out is some(file) { save_picture(file.path(), chosen, dyes, options.zoom) }
-  io.write_stdout(report.describe(chosen, supply, is_changed_for_stock, move, ruled_out))
+  io.write_stdout(report.describe(chosen, supply, passed_over, move, ruled_out))
   if supply is some(known) and not known.covers(chosen) { fail ShortOfYarn {} }
 }
 

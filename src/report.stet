@@ -20,15 +20,17 @@ const odd_first_stripe = "The first stripe is odd, so start its shuttle from the
 // A weft was moved from the picks that were asked for. The density gives its new length in inches.
 pub data Move { from: Threads, density: Density }
 
-// The yarn is listed only if there's a supply to work it out from.
+// The yarn is listed only if there's a supply to work it out from. If the stock changed the layout,
+// `passed_over` is what the best-looking one lacks, and `ruled_out` is the same for a weft's
+// length.
 pub fn describe(
   plan: Plan,
   supply: Supply?,
-  is_changed_for_stock: Bool,
+  passed_over: Shortage?,
   move: Move?,
   ruled_out: Shortage?,
 ) -> Text {
-  proved require if is_changed_for_stock { supply is some(known) and known.is_enough_for(plan) }
+  proved require if passed_over is not none { supply is some(known) and known.is_enough_for(plan) }
 
   var sections: List<Text> = [
     stripe_table(plan),
@@ -37,7 +39,11 @@ pub fn describe(
   ]
   if plan.scarf.picks is some(picks) { sections.push(weft_order(plan, picks, move, ruled_out)) }
   if supply is some(known) { sections.push(yarn_table(plan, known)) }
-  if is_changed_for_stock { sections.insert(0, changed_for_stock) }
+  if passed_over is some(shortage) {
+    reason = shortage_lines("With the best-looking layout and", shortage, plan)
+    sections.insert(0, changed_for_stock + reason)
+  }
+
   sections.join("\n")
 }
 
