@@ -239,6 +239,24 @@ test "a picture needs a color for each yarn, and a place to go" with scenarios {
   })
 }
 
+const not_ppm = "the picture is a PPM, so its name must end in .ppm"
+
+test "a picture isn't saved under another format's name" with scenarios {
+  with_tool(() => {
+    name = each("scarf.png", "scarf.svg")
+    expect run_command("K4 R24 K24 Y4 --threads 100 --out {name}") == refusal(not_ppm)
+    expect read_file_bytes("./{name}") is none
+  })
+}
+
+test "a picture's name may end in capitals" with scenarios {
+  with_tool(() => {
+    ran = run_command("--threads 60 K4 R24 K24 Y4 --center first --out Scarf.PPM")
+    expect ran.exit_code == 0 and ran == run_command(narrow_scarf)
+    expect read_file_bytes("Scarf.PPM") is some(picture) and picture.starts_with("P6\n240 240\n")
+  })
+}
+
 test "a huge picture is refused, with the largest zoom that would do" with scenarios {
   with_tool(() => {
     too_large = refusal(
