@@ -223,6 +223,11 @@ fn run(options: Options) {
     any by_yarn<Color>(_, _, _) returned requested { identical(used, requested) }
   }
 
+  // It's saved only under a name that says what it is.
+  claim before save_picture(_, _, _, _) {
+    options.out is some(file) and file.text().lower_ascii().ends_with(".ppm")
+  }
+
   // Nothing else touches a file, so a picture that's refused leaves nothing on the disk.
   claim never uses files except [save_picture]
 

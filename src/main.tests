@@ -257,6 +257,22 @@ test "a picture's name may end in capitals" with scenarios {
   })
 }
 
+test "a file is replaced by a picture just if its name ends in .ppm" with scenarios {
+  (good, bad) = ([".ppm", ".PPM", ".pPm"], ["", "ppm", ".pp", ".ppmx", ".ppm.", ".ppm ", ".PNG"])
+  ending = each(good[..] + bad)
+  name = each("a", "a.png", "a.ppm.old", ".a") + ending
+  with_tool(() => {
+    write_file("./{name}", "as it was")
+    ran = run_command("K4 R6 -t 30 {each("--out ", "--out=", "-o")}'{name}'")
+    if good.has(ending) {
+      expect ran.exit_code == 0
+      expect read_file_bytes("./{name}") is some(picture) and picture.starts_with("P6\n")
+    } else {
+      expect ran == refusal(not_ppm) and read_file("./{name}") == "as it was"
+    }
+  })
+}
+
 test "a huge picture is refused, with the largest zoom that would do" with scenarios {
   with_tool(() => {
     too_large = refusal(
