@@ -17,7 +17,7 @@ None.
    my stock covers.
 9. If I ask again for a number of picks that the remark named, and get the same sett, the weft ends
    well.
-10. A picture that's refused leaves nothing on my disk.
+10. A request that's refused prints no plan and touches no file.
 11. With `--pairs`, every count in the sett is even. So is every stripe of the warp and the weft,
     except perhaps the two outermost, which are equal. All the rules above hold in pairs too.
 12. A weft that was moved ends well, with equal ends and every stripe whole on both sides.

@@ -62,6 +62,13 @@ fn check_sett_is_together() {
   }
 }
 
+// Other programs go by a file's name, so a PPM under another one would pass for what it isn't.
+fn check_picture_name(name: Str) {
+  if not name.lower_ascii().ends_with(".ppm") {
+    fail Misuse { message: "the picture is a PPM, so its name must end in .ppm" }
+  }
+}
+
 fn requested_scarf(options: Options) -> Scarf {
   unit: Unit = if options.pairs { :pair } else { :single }
   threads = match (options.threads, options.width) {
@@ -243,6 +250,7 @@ fn run(options: Options) {
   }
 
   check_sett_is_together()
+  if options.out is some(file) { check_picture_name(file.text()) }
   tartan = sett.parse(options.sett.join(" "))
   dyes = by_yarn("--color", options.color, tartan)
   scarf = requested_scarf(options)
