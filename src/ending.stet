@@ -27,6 +27,23 @@ pub spec fn makes_no_yarn_short(moved: Plan, plan: Plan, supply: Supply) -> Bool
   }
 }
 
+// A yarn is listed just if the move would make it short, with the yards that it would then lack.
+spec fn are_new_shortfalls(
+  listed: Map<Text, Int>,
+  moved: Plan,
+  plan: Plan,
+  supply: Supply,
+) -> Bool {
+  every stripe in plan.reduced.stripes {
+    was_enough = supply.has_enough(stripe.yarn, plan)
+    if listed.get(stripe.yarn) is some(more) {
+      was_enough and supply.is_short_by(more, stripe.yarn, moved)
+    } else {
+      not was_enough or supply.has_enough(stripe.yarn, moved)
+    }
+  }
+}
+
 // Returns the plan with its weft moved, or none if the weft stays as it is.
 pub fn move_weft(plan: Plan, supply: Supply) -> Plan? {
   claim if result is some(moved) { is_moved(moved, plan) }
@@ -45,6 +62,15 @@ pub fn move_weft(plan: Plan, supply: Supply) -> Plan? {
 
 // If the stock rules out the length that the weft would move to without it, returns the reason.
 pub fn ruled_out(plan: Plan, supply: Supply) -> Shortage? {
+  // Only a yarn that was enough is named, and with just the yards that it would lack.
+  claim if result is some(shortage) {
+    any wanted: Plan {
+      is_moved(wanted, plan)
+        and wanted.scarf.picks == shortage.picks
+        and are_new_shortfalls(shortage.yards, wanted, plan, supply)
+    }
+  }
+
   wanted = try move_weft(plan, Supply { ..supply, stock: Map() })
   yards = new_shortfalls(wanted, plan, supply)
   if yards.is_empty() { none } else { Shortage { picks: try wanted.scarf.picks, yards } }
@@ -58,6 +84,13 @@ fn move_to(picks: Threads?, plan: Plan, supply: Supply) -> Plan? {
 
 // Leaves out the yarns that were short before the move, since those never limit it.
 fn new_shortfalls(moved: Plan, plan: Plan, supply: Supply) -> Map<Text, Int> {
-  short_already = supply.shortfalls(plan)
-  supply.shortfalls(moved).filter((yarn, _) => not short_already.has(yarn))
+  claim if moved.reduced == plan.reduced { are_new_shortfalls(result, moved, plan, supply) }
+
+  (before, after) = (supply.shortfalls(plan), supply.shortfalls(moved))
+  added = after.filter((yarn, _) => not before.has(yarn))
+  prove every yarn: Text {
+    added.get(yarn) == if before.has(yarn) { none } else { after.get(yarn) }
+  }
+
+  added
 }

@@ -220,6 +220,25 @@ fn run(options: Options) {
     any requested_supply(_, _) returned requested { identical(given, requested) }
   }
 
+  // The best-looking layout is found without the stock, and is printed whenever the stock covers
+  // it. If another is printed, the report is told just what the best lacks, at the length asked
+  // for.
+  claim before report.describe(printed, given, passed_over, _, _) {
+    any fit.fit(tartan, scarf, center) returned best {
+      (any sett.parse(_) returned read { tartan == read })
+        and center == options.center
+        and is_requested(scarf, options)
+        and if passed_over is some(shortage) {
+          given is some(known)
+            and not known.is_enough_for(best)
+            and known.lacks(shortage.yards, best)
+            and scarf.picks == shortage.picks
+        } else {
+          printed == best or ending.is_moved(printed, best)
+        }
+    }
+  }
+
   // The plan that's printed is the one that was drawn, and it's printed only once that's saved.
   claim before report.describe(printed, _, _, _, _) {
     options.out is none or (last save_picture(_, drawn, _, _) returned _ and drawn == printed)
@@ -235,7 +254,11 @@ fn run(options: Options) {
     options.out is some(file) and file.text().lower_ascii().ends_with(".ppm")
   }
 
-  // Nothing else touches a file, so a picture that's refused leaves nothing on the disk.
+  // A request that's refused prints no plan and touches no file.
+  claim if fails and not (fails ShortOfYarn(_) or fails io.Error(_)) {
+    io.write_stdout never called and io.save_with never called
+  }
+
   claim never uses files except [save_picture]
 
   claim save_picture.calls.size <= 1 and report.describe.calls.size <= 1

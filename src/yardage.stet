@@ -54,6 +54,38 @@ pub spec fn Supply.is_enough_for(self, plan: Plan) -> Bool {
   every stripe in plan.reduced.stripes { @has_enough(stripe.yarn, plan) }
 }
 
+// These are the fewest yards to add to the yarn's stock, for there to be enough of it.
+pub spec fn Supply.is_short_by(self, more: Int, yarn: Text, plan: Plan) -> Bool {
+  ends = threads_of(yarn, plan.warp, plan.reduced)
+  picks = threads_of(yarn, plan.weft, plan.reduced)
+  @stock.get(yarn) is some(yards)
+    and more > 0
+    and is_enough(yards + more, ends, picks, plan, self)
+    and not is_enough(yards + more - 1, ends, picks, plan, self)
+}
+
+// Each of the plan's yarns is listed with just the yards that it lacks, or else there's enough of
+// it.
+pub spec fn Supply.lacks(self, listed: Map<Text, Int>, plan: Plan) -> Bool {
+  every stripe in plan.reduced.stripes {
+    if listed.get(stripe.yarn) is some(more) {
+      @is_short_by(more, stripe.yarn, plan) and not @has_enough(stripe.yarn, plan)
+    } else {
+      @has_enough(stripe.yarn, plan)
+    }
+  }
+}
+
+// Adding just those yards gives a stock that covers the plan.
+pub proof fn adding_is_enough(had: Supply, listed: Map<Text, Int>, now: Supply, plan: Plan) {
+  require had.lacks(listed, plan), now.density == had.density, now.waste == had.waste
+  require every yarn, yards in now.stock {
+    had.stock.get(yarn) is some(before) and yards == before + (listed.get(yarn) else 0)
+  }
+
+  claim now.is_enough_for(plan)
+}
+
 // Returns a Need for each yarn, in the sett's order.
 pub fn needs(plan: Plan, supply: Supply) -> List<Need> {
   claim every stripe in plan.reduced.stripes {
@@ -92,6 +124,8 @@ pub fn Supply.covers(self, plan: Plan) -> Bool {
 
 // Returns the yards that the weaver has to find of each yarn that's short.
 pub fn Supply.shortfalls(self, plan: Plan) -> Map<Text, Int> {
+  claim @lacks(result, plan)
+
   short = needs(plan, self).filter(need => need.shortfall() > 0)
   Map.of(short, need => (need.yarn, need.shortfall()))
 }
