@@ -44,6 +44,21 @@ grep -q '^Weft: 99994 picks' plan
   --end-well > plan
 grep -q '^Weft: 99998 picks' plan
 
+# With no yarn to spare, the first takes its other length. With a yard less, it has another layout.
+long="$(head -n 25000 sett) --threads 100000 --thinnest 1 --length 99.99 --epi 1000 --end-well"
+"$PROGRAM" $long --stock K=338829 > plan
+grep -q '^Weft: 99976 picks' plan
+grep -qx 'At 99994 picks, K would be short by 12 yards.' plan
+"$PROGRAM" $long --stock K=338828 > plan
+grep -qx 'With the best-looking layout and 99990 picks, K would be short by 1 yard.' plan
+
+# A stray word is found after the longest sett.
+code=0
+"$PROGRAM" $(cat sett) --threads 100000 --thinnest 1 G100 > plan 2> errors || code=$?
+test "$code" -eq 2
+test ! -s plan
+grep -q 'G100 stands apart' errors
+
 # A picture that's refused leaves nothing behind, not even a hidden file, and spares the old one.
 mkdir pictures
 echo 'as it was' > pictures/old.ppm
