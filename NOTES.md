@@ -58,7 +58,8 @@ None.
   again among the tried layouts that it covers, measuring from the truest of those, and printed with
   a remark. If it covers none, the best plan is printed with its shortages.
 - The lines on what the best-looking layout lacks are in the order of the printed yarn table, even
-  if that layout has the other pivot in the center. One yard is "1 yard", and thousands have no comma.
+  if that layout has the other pivot in the center.
+- In a "would be short by" line, one yard is "1 yard", and thousands have no comma.
 - The weft has the warp's sett, centered along the length. Where it ends doesn't affect the fit. If
   it's too short to hold every stripe whole on both sides, a remark gives the picks that would.
 - Otherwise the weft's ends are judged as the warp's edges are. If either isn't good, a remark names

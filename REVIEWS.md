@@ -84,3 +84,7 @@ are as above.
    `--waste 36 --waste 0` allows no waste. A yarn that's given twice in `--stock` is refused.
 8. **The plan is lost if it's sent to the picture's file.** `SHORT --threads 100 --out a > a` leaves
    only the picture, and exits with 0.
+
+## What the owner decided
+Cases 1, 3 and 5 of the first review, and 4 and 6 of the second, were faults and have been mended.
+The other cases stay as they are, and the open questions in NOTES.md were settled.
