@@ -44,6 +44,40 @@ test "a sett may be one argument or several" with scenarios {
   })
 }
 
+test "a sett may have small letters and commas, and be reduced to single threads" with scenarios {
+  with_tool(() => {
+    ran = run_command("k/4,r24,db24,y/2 --threads 30 --thinnest 1 --center first")
+    expect ran == CommandResult {
+      stdout: """
+        Sett, from the center out: K/1 R5 DB5 Y/1
+        Yarn    Was  Now
+        K         4    1
+        R        24    5
+        DB       24    5
+        Y         2    1  thin line kept
+        Repeat  102   22
+
+        The scarf is 1.36 repeats wide, and its proportions are off by 3.2%.
+        The edges fall in a broad stripe.
+        The right side has one thread more than the left.
+
+        Warp: 30 threads, from left to right
+        Yarn  Wind  Total
+        DB       3      3  cut from 5
+        Y        1      4  pivot
+        DB       5      9
+        R        5     14
+        K        1     15  center
+        R        5     20
+        DB       5     25
+        Y        1     26  pivot
+        DB       4     30  cut from 5
+
+        """,
+    }
+  })
+}
+
 fn apart(word: Str, previous: Str) -> CommandResult {
   refusal("the sett's words must stand together, but {word} stands apart from {previous}")
 }
@@ -126,7 +160,49 @@ test "a mistake in the sett is explained" with scenarios {
       == refusal("stripe 2 has a /, but only the first and last are pivots")
     expect run_command("K4 R6 R2 -t 26")
       == refusal("stripe 3 has the same yarn as the one before it")
+    expect run_command("K4 R24 R8 Y4 --threads 60")
+      == refusal("stripe 3 has the same yarn as the one before it")
     expect run_command("K4 -t 26") == refusal("a sett needs at least two stripes")
+  })
+}
+
+test "a sett may be repeated, and centered on its last pivot" with scenarios {
+  with_tool(() => {
+    ran = run_command("K4 R24 K24 Y4 --threads 120 --repeats 2 --center last")
+    expect ran == CommandResult {
+      stdout: """
+        Sett, from the center out: Y/2 K12 R12 K/2
+        Yarn    Was  Now
+        Y         4    2
+        K        24   12
+        R        24   12
+        K         4    2
+        Repeat  104   52
+
+        The scarf is 2.31 repeats wide, and its proportions are off by 0.0%.
+        The edges fall in a broad stripe.
+        The two sides match exactly.
+
+        Warp: 120 threads, from left to right
+        Yarn  Wind  Total
+        K        7      7  cut from 12
+        Y        2      9  pivot
+        K       12     21
+        R       12     33
+        K        2     35  pivot
+        R       12     47
+        K       12     59
+        Y        2     61  center
+        K       12     73
+        R       12     85
+        K        2     87  pivot
+        R       12     99
+        K       12    111
+        Y        2    113  pivot
+        K        7    120  cut from 12
+
+        """,
+    }
   })
 }
 
@@ -139,6 +215,34 @@ test "a kept line and a poor edge are pointed out" with scenarios {
     sliver = run_command("K20 R20 -t 63 --thinnest 20").stdout
     expect sliver.contains("An edge cuts a stripe to a sliver.")
     expect sliver.contains("The right side has one thread more than the left.")
+  })
+}
+
+test "where the sides can't be equal, the right one has the extra thread" with scenarios {
+  with_tool(() => {
+    ran = run_command("K20 R20 --threads 63 --thinnest 20 --center first")
+    expect ran == CommandResult {
+      stdout: """
+        Sett, from the center out: K/20 R/20
+        Yarn    Was  Now
+        K        20   20
+        R        20   20
+        Repeat   40   40
+
+        The scarf is 1.57 repeats wide, and its proportions are off by 0.0%.
+        An edge cuts a stripe to a sliver. Another width or number of repeats may avoid that.
+        The right side has one thread more than the left.
+
+        Warp: 63 threads, from left to right
+        Yarn  Wind  Total
+        K        1      1  cut from 20
+        R       20     21  pivot
+        K       20     41  center
+        R       20     61  pivot
+        K        2     63  cut from 20
+
+        """,
+    }
   })
 }
 
@@ -236,6 +340,17 @@ test "a picture needs a color for each yarn, and a place to go" with scenarios {
 
     unsaved = run_command("K4 R6 -t 30 -o missing/a.ppm")
     expect unsaved.exit_code == 3 and unsaved.stdout == ""
+  })
+}
+
+test "a picture that can't be saved is named, and no plan is printed" with scenarios {
+  with_tool(() => {
+    expect run_command("K4 R24 K24 Y4 --threads 60 --out missing/scarf.ppm") == CommandResult {
+      exit_code: 3,
+      stderr: "tartan: \"missing/scarf.ppm\": no such file or folder\n",
+    }
+
+    expect read_file_bytes("missing/scarf.ppm") is none
   })
 }
 
@@ -421,11 +536,61 @@ test "a shortage is listed with the plan, and the exit code says so" with scenar
   })
 }
 
+test "a shortage counts the waste that's given, and follows the remark on the weft" with scenarios {
+  with_tool(() => {
+    scarf = "B24 K4 G24 W2 --width 6 --center first"
+    ran = run_command("{scarf} --length 8 --epi 12 --waste 36 --stock B=20 --stock W=50")
+    expect ran == CommandResult {
+      exit_code: 1,
+      stderr: "tartan: there isn't enough yarn in stock for this scarf\n",
+      stdout: """
+        Sett, from the center out: B/16 K3 G16 W/2
+        Yarn    Was  Now
+        B        24   16
+        K         4    3
+        G        24   16
+        W         2    2  thin line kept
+        Repeat   82   56
+
+        The scarf is 1.29 repeats wide, and its proportions are off by 2.1%.
+        The edges fall in a broad stripe.
+        The two sides match exactly.
+
+        Warp: 72 threads, from left to right
+        Yarn  Wind  Total
+        G        7      7  cut from 16
+        W        2      9  pivot
+        G       16     25
+        K        3     28
+        B       16     44  center
+        K        3     47
+        G       16     63
+        W        2     65  pivot
+        G        7     72  cut from 16
+
+        Weft: 96 picks, from top to bottom
+        K3 G16 W2 G16 K3 B16 K3 G16 W2 G16 K3
+        The weft ends poorly. It would end well at 90 or 108 picks.
+
+        Yarn, with 10% take-up and 36 inches of loom waste
+        Yarn  Ends  Picks  Yards  Stock
+        B       16     16     23     20  short by 3
+        K        6     12     10      ?
+        G       46     64     69      ?
+        W        4      4      6     50
+
+        """,
+    }
+  })
+}
+
 test "stock that can't be checked is refused" with scenarios {
   with_tool(() => {
     expect run_command("K4 R6 -t 30 --stock K=9") == refusal("--stock needs --length and --epi")
     expect run_command("K4 R6 -t 30 --length 9 --epi 10 --stock KK=9")
       == refusal("--stock names KK, which isn't in the sett")
+    expect run_command("K4 R24 K24 Y4 --threads 60 --length 10 --epi 12 --stock DG=100")
+      == refusal("--stock names DG, which isn't in the sett")
     expect run_command("K4 R6 -t 30 --length 9 --epi 10 --stock K=-1").exit_code == 2
   })
 }
@@ -827,6 +992,42 @@ test "a weft moves though the yarn is short, and a shortage is that of the new l
 
     enough = run_command("{scarf} --stock K=135 --end-well")
     expect enough.exit_code == 0 and enough.stdout.ends_with("135    135\n")
+  })
+}
+
+test "a move to a shorter weft can end a shortage" with scenarios {
+  with_tool(() => {
+    scarf = "K40 R8 --threads 88 --end-well --thinnest 40 --center last"
+    ran = run_command("{scarf} --length 10.8 --epi 10 --stock K=97")
+    expect ran == CommandResult {
+      stdout: """
+        Sett, from the center out: R/8 K/40
+        Yarn    Was  Now
+        R         8    8
+        K        40   40
+        Repeat   48   48
+
+        The scarf is 1.83 repeats wide, and its proportions are off by 0.0%.
+        The edges fall in a broad stripe.
+        The two sides match exactly.
+
+        Warp: 88 threads, from left to right
+        Yarn  Wind  Total
+        K       40     40  pivot
+        R        8     48  center
+        K       40     88  pivot
+
+        Weft: 88 picks, from top to bottom
+        K40 R8 K40
+        The weft was moved from 108 picks to end well. It's now 8.8 inches.
+
+        Yarn, with 10% take-up and 24 inches of loom waste
+        Yarn  Ends  Picks  Yards  Stock
+        R        8      8     10      ?
+        K       80     80     97     97
+
+        """,
+    }
   })
 }
 
