@@ -1,6 +1,7 @@
-// The options, and the checks that turn them into a scarf, a supply and colors.
+// The options, and the checks that turn them into a brief and colors.
 import cli
 import colors { Color }
+import ./design { Brief }
 import ./fit
 import ./measure { Density, Inches }
 import ./plan { Scarf }
@@ -67,7 +68,7 @@ pub fn check_picture_name(name: Str) {
 }
 
 // The scarf has the size and the limits that the options give.
-pub spec fn is_requested(scarf: Scarf, options: Options) -> Bool {
+spec fn is_requested(scarf: Scarf, options: Options) -> Bool {
   (if options.threads is some(count) { scarf.threads == count })
     and (if options.width is some(width) {
       is_measured(scarf.threads, width, options.epi, scarf.unit)
@@ -87,7 +88,26 @@ spec fn is_measured(threads: Threads?, inches: Inches, epi: Density?, unit: Unit
     and measure.is_nearest(count, inches, density, unit)
 }
 
-pub fn requested_scarf(options: Options) -> Scarf {
+pub fn Options.brief(self, tartan: Sett) -> Brief {
+  claim if succeeds {
+    result.sett == tartan
+      and is_requested(result.scarf, self)
+      and result.center == @center
+      and result.end_well == @end_well
+  }
+
+  claim if succeeds {
+    any requested_supply(_, _) returned requested { identical(result.supply, requested) }
+  }
+
+  claim if succeeds and result.supply is some(supply) { @epi == supply.density }
+
+  scarf = requested_scarf(self)
+  supply = requested_supply(self, tartan)
+  Brief { sett: tartan, scarf, center: @center, supply, end_well: @end_well }
+}
+
+fn requested_scarf(options: Options) -> Scarf {
   unit: Unit = if options.pairs { :pair } else { :single }
   threads = match (options.threads, options.width) {
     (some(count), none) => count
@@ -116,7 +136,7 @@ fn to_threads(option: Literal, inches: Inches, epi: Density?, unit: Unit) -> Thr
 }
 
 // Returns none if there's no length to work out the yardage from.
-pub fn requested_supply(options: Options, tartan: Sett) -> Supply? {
+fn requested_supply(options: Options, tartan: Sett) -> Supply? {
   stock = by_yarn("--stock", options.stock, tartan)
   if options.length is not none and options.epi is some(density) {
     return Supply { density, waste: options.waste, stock }

@@ -37,6 +37,8 @@ pub type Plan {
     @reduced.is_in_pairs() and @warp.is_in_pairs() and @weft.is_in_pairs()
   }
 
+pub fn Plan.picks(self) -> Threads { @scarf.picks else @scarf.threads }
+
 // Returns the same sett and warp, with a weft of another length that holds every stripe.
 pub fn Plan.with_picks(self, picks: Threads) -> Plan {
   require picks >= span(@reduced), not @scarf.unit.splits(picks)

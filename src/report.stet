@@ -1,6 +1,7 @@
 // Words the plan for the weaver.
 import unicode
 import unicode/wrapping
+import ./design { Design, Findings }
 import ./looks
 import ./measure { Density }
 import ./plan { Plan }
@@ -17,31 +18,23 @@ const changed_for_stock =
 
 const odd_first_stripe = "The first stripe is odd, so start its shuttle from the other side.\n"
 
-// A weft was moved from the picks that were asked for. The density gives its new length in inches.
-pub data Move { from: Threads, density: Density }
+pub fn describe(design: Design) -> Text {
+  // It says that the layout was changed to suit the stock only if the stock does cover it.
+  proved require if design.findings?.passed_over is not none { design.has_enough_yarn() }
 
-// The yarn is listed only if there's a supply to work it out from. If the stock changed the layout,
-// `passed_over` is what the best-looking one lacks, and `ruled_out` is the same for a weft's
-// length.
-pub fn describe(
-  plan: Plan,
-  supply: Supply?,
-  passed_over: Shortage?,
-  move: Move?,
-  ruled_out: Shortage?,
-) -> Text {
-  proved require if passed_over is not none { supply is some(known) and known.is_enough_for(plan) }
-
+  plan = design.plan
   var sections: List<Text> = [
     stripe_table(plan),
     layout(plan),
     winding_list(plan.reduced, plan.warp, plan.scarf.unit),
   ]
-  if plan.scarf.picks is some(picks) { sections.push(weft_order(plan, picks, move, ruled_out)) }
-  if supply is some(known) { sections.push(yarn_table(plan, known)) }
-  if passed_over is some(shortage) {
-    reason = shortage_lines("With the best-looking layout and", shortage, plan)
-    sections.insert(0, changed_for_stock + reason)
+  if design.findings is some(found) {
+    sections.push(weft_order(plan, found))
+    sections.push(yarn_table(plan, found.supply))
+    if found.passed_over is some(shortage) {
+      reason = shortage_lines("With the best-looking layout and", shortage, plan)
+      sections.insert(0, changed_for_stock + reason)
+    }
   }
 
   sections.join("\n")
@@ -127,12 +120,18 @@ fn as_pairs(threads: Int) -> Text {
 }
 
 // The weft is several times as long a list as the warp, so it's set as a paragraph.
-fn weft_order(plan: Plan, picks: Threads, move: Move?, ruled_out: Shortage?) -> Text {
+fn weft_order(plan: Plan, found: Findings) -> Text {
+  picks = plan.picks()
   words = plan.weft.runs.map(run => "{plan.reduced.stripes[run.stripe].yarn}{run.threads}")
   lines = wrapping.at_spaces(words.join(" "), line_width, line => F64(line.size))
   shuttle = if plan.scarf.unit.splits(plan.weft.runs[0].threads) { odd_first_stripe } else { "" }
-  remark = if move is some(made) { move_remark(made, picks) } else { weft_remark(plan, picks) }
-  reason = ruled_out.map(shortage => shortage_lines("At", shortage, plan)) else ""
+  remark = if found.moved_from is some(asked) {
+    move_remark(asked, picks, found.supply.density)
+  } else {
+    weft_remark(plan, picks)
+  }
+
+  reason = found.ruled_out.map(shortage => shortage_lines("At", shortage, plan)) else ""
   "Weft: {picks} picks, from top to bottom\n" + lines.join("\n") + "\n" + remark + reason + shuttle
 }
 
@@ -148,10 +147,10 @@ fn shortage_lines(opening: Str, shortage: Shortage, printed: Plan) -> Text {
   lines
 }
 
-fn move_remark(move: Move, picks: Threads) -> Text {
-  tenths = measure.tenths_of_inch(picks, move.density)
+fn move_remark(from: Threads, picks: Threads, density: Density) -> Text {
+  tenths = measure.tenths_of_inch(picks, density)
   inches = "{tenths / 10}.{tenths % 10}"
-  "The weft was moved from {move.from} picks to end well. It's now {inches} inches.\n"
+  "The weft was moved from {from} picks to end well. It's now {inches} inches.\n"
 }
 
 // The sett is fitted to the width alone, so that a short sample can be woven on the scarf's warp.

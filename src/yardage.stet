@@ -146,7 +146,7 @@ fn yards_for(ends: Int, picks: Int, plan: Plan, supply: Supply) -> Int {
   claim is_enough(result, ends, picks, plan, supply)
   claim not is_enough(result - 1, ends, picks, plan, supply)
 
-  crossings = ends * (plan.scarf.picks else plan.scarf.threads) + picks * plan.scarf.threads
+  crossings = ends * plan.picks() + picks * plan.scarf.threads
   woven = crossings * 10 * (100 + take_up_percent)
   wasted = ends * supply.waste * supply.density.units
   (woven + wasted).ceil_div(36 * supply.density.units)

@@ -1,0 +1,107 @@
+// Settles the plan to print. The sett is fitted to the width, then fitted again if the stock calls
+// for that, and last the weft is moved, if that was asked for.
+import ./ending
+import ./fit { Center }
+import ./plan { Plan, Scarf }
+import ./sett { Sett, Threads }
+import ./yardage { Shortage, Supply }
+
+// What the weaver asked for. Yarn can only be worked out for a length, so those two come together.
+pub data Brief { sett: Sett, scarf: Scarf, center: Center, supply: Supply?, end_well: Bool }
+  where (supply is none) == (scarf.picks is none)
+
+// The plan, and all else that the report needs. `findings` is none if no length was given.
+pub data Design { plan: Plan, findings: Findings? }
+
+pub data Findings {
+  supply: Supply,
+  passed_over: Shortage?,  // what the best-looking layout lacks, if the stock changed the layout
+  moved_from: Threads?,    // the picks that were asked for, if the weft was moved
+  ruled_out: Shortage?,    // what's lacking at the length that the weft would have moved to
+}
+
+// The stock covers the plan, or there's no length to check it for.
+pub spec fn Design.has_enough_yarn(self) -> Bool {
+  if @findings is some(found) { found.supply.is_enough_for(@plan) }
+}
+
+pub fn Design.is_short_of_yarn(self) -> Bool {
+  claim result == not @has_enough_yarn()
+
+  @findings is some(found) and not found.supply.covers(@plan)
+}
+
+// The plan is for the sett and the scarf that were asked for, and it's never over five points less
+// true than a layout that was tried and that the stock covers.
+spec fn is_fitted(fitted: Plan, brief: Brief) -> Bool {
+  fit.answers(fitted, brief.sett, brief.scarf, brief.center)
+    and fit.is_near_largest(fitted)
+    and fit.is_true_enough(fitted, brief.sett, brief.center, brief.supply)
+}
+
+// The design has that plan, but for a weft that was moved. It's moved only on request, that makes
+// no yarn short, and the findings say just when it was, and from where.
+spec fn is_made_from(design: Design, fitted: Plan, brief: Brief) -> Bool {
+  if design.findings is some(found) and found.moved_from is some(asked) {
+    brief.end_well
+      and ending.is_moved(design.plan, fitted)
+      and ending.makes_no_yarn_short(design.plan, fitted, found.supply)
+      and fitted.scarf.picks == asked
+  } else {
+    design.plan == fitted
+  }
+}
+
+// The design has the best-looking layout, unless the stock doesn't cover that. Then the findings
+// say just what it lacks, at the length that was asked for.
+spec fn accounts_for(design: Design, best: Plan) -> Bool {
+  if design.findings is some(found) and found.passed_over is some(shortage) {
+    not found.supply.is_enough_for(best)
+      and found.supply.lacks(shortage.yards, best)
+      and best.scarf.picks == shortage.picks
+  } else {
+    design.plan == best or ending.is_moved(design.plan, best)
+  }
+}
+
+pub fn choose(brief: Brief) -> Design {
+  claim if succeeds {
+    any fitted: Plan {
+      is_fitted(fitted, brief) and is_made_from(result, fitted, brief)
+    }
+  }
+
+  claim if succeeds { identical(result.findings?.supply, brief.supply) }
+
+  // A layout that was changed to suit the stock is covered by it, even once its weft is moved.
+  claim if succeeds and result.findings?.passed_over is not none { result.has_enough_yarn() }
+
+  // The best-looking layout is found without the stock.
+  claim if succeeds {
+    any fit.fit(sett, scarf, center) returned best {
+      sett == brief.sett
+        and scarf == brief.scarf
+        and center == brief.center
+        and accounts_for(result, best)
+    }
+  }
+
+  best = fit.fit(brief.sett, brief.scarf, brief.center)
+  supply = brief.supply else return Design { plan: best, findings: none }
+  (fitted, passed_over) = suit_stock(best, brief, supply)
+  ruled_out = if brief.end_well { ending.ruled_out(fitted, supply) } else { none }
+  if brief.end_well and ending.move_weft(fitted, supply) is some(moved) {
+    findings = Findings { supply, passed_over, moved_from: fitted.picks(), ruled_out }
+    return Design { plan: moved, findings }
+  }
+
+  Design { plan: fitted, findings: Findings { supply, passed_over, moved_from: none, ruled_out } }
+}
+
+// Returns the best-looking layout, or else one that the stock covers and what the best one lacks.
+fn suit_stock(take best: Plan, brief: Brief, supply: Supply) -> (Plan, Shortage?) {
+  if supply.covers(best) { return (best, none) }
+  thriftier =
+    fit.fit_to_stock(brief.sett, brief.scarf, brief.center, supply) else return (best, none)
+  (thriftier, Shortage { picks: best.picks(), yards: supply.shortfalls(best) })
+}
