@@ -1,3 +1,4 @@
+import ./edges
 import ./samples { SmallCounts, sett_of }
 import ./sett { parse }
 import ./unit { Unit }
@@ -26,7 +27,7 @@ test "the center is the pivot that puts the edges in a broad stripe" {
 test "a sett that only just fits is reduced, to move a thin line in from the edges" {
   plan = fit(parse("K/4 R24 K24 Y/4"), Scarf { threads: 108 })
   expect plan.reduced.notation() == "K/3 R21 K21 Y/3"
-  expect plan.warp.runs[0].threads == 7 and looks.worse_edge(plan) == :broad_stripe
+  expect plan.warp.runs[0].threads == 7 and edges.worse_edge(plan) == :broad_stripe
 }
 
 test "a small check isn't changed for the sake of its edges" {
@@ -231,8 +232,8 @@ test "a larger layout is passed over only for something that's gained" (
   expect is_within_five(points_off(chosen), points_off(layout))
   if not true_enough(tried_layouts(original, scarf, :either)).has(layout) { return }
 
-  expect Int(looks.worse_edge(chosen)) <= Int(looks.worse_edge(layout))
-  if looks.worse_edge(chosen) != looks.worse_edge(layout) { return }
+  expect Int(edges.worse_edge(chosen)) <= Int(edges.worse_edge(layout))
+  if edges.worse_edge(chosen) != edges.worse_edge(layout) { return }
   if layout.reduced == layout.original { expect chosen.reduced == chosen.original }
 
   // Each 1% of truer proportions is worth 4% of the repeat, and so are equal sides or even edges.

@@ -1,6 +1,6 @@
 import ./plan { Scarf, plan_at }
 import ./scale { Scale, full_size }
-import ./sett { parse }
+import ./sett { Threads, parse }
 
 fn in_pairs(text: Str, scale: Scale, threads: Threads, thinnest: Threads = 2) -> Plan {
   plan_at(parse(text), scale, Scarf { threads, thinnest, unit: :pair }) else panic("the sett fits")

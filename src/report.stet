@@ -2,6 +2,8 @@
 import unicode
 import unicode/wrapping
 import ./design { Design, Findings }
+import ./edges
+import ./ending
 import ./looks
 import ./measure { Density }
 import ./plan { Plan }
@@ -58,7 +60,7 @@ fn stripe_table(plan: Plan) -> Text {
 fn layout(plan: Plan) -> Text {
   repeats = F64(plan.scarf.threads) / F64(plan.reduced.repeat())
   moved = 100.0 * looks.distortion(plan)
-  edges = match looks.worse_edge(plan) {
+  edge_remark = match edges.worse_edge(plan) {
     :broad_stripe => "The edges fall in a broad stripe."
     :thin_line =>
       "An edge falls on a narrow stripe. Another width or number of repeats may avoid that."
@@ -76,7 +78,7 @@ fn layout(plan: Plan) -> Text {
 
   """
     The scarf is {repeats.to_fixed(2)} repeats wide, and its proportions are off by {moved.to_fixed(1)}%.
-    {edges}
+    {edge_remark}
     {symmetry}
 
     """
@@ -161,8 +163,8 @@ fn weft_remark(plan: Plan, picks: Int) -> Text {
       + "That takes {wanted} picks.\n"
   }
 
-  if looks.weft_ends_well(plan) { return "" }
-  match looks.nearest_good_lengths(plan, picks) {
+  if ending.weft_ends_well(plan) { return "" }
+  match ending.nearest_good_lengths(plan, picks) {
     (some(shorter), some(longer)) =>
       "The weft ends poorly. It would end well at {shorter} or {longer} picks.\n"
     (some(only), none) | (none, some(only)) =>
