@@ -1,9 +1,9 @@
 // Settles the plan to print. The sett is fitted to the width, then fitted again if the stock calls
 // for that, and last the weft is moved, if that was asked for.
-import ./ending
+import ./ending { Ending, is_moved, judge, makes_no_yarn_short, move_weft }
 import ./fit { Center }
 import ./plan { Plan, Scarf }
-import ./sett { Sett, Threads }
+import ./sett { Sett }
 import ./yardage { Shortage, Supply }
 
 // What the weaver asked for. Yarn can only be worked out for a length, so those two come together.
@@ -16,8 +16,7 @@ pub data Design { plan: Plan, findings: Findings? }
 pub data Findings {
   supply: Supply,
   passed_over: Shortage?,  // what the best-looking layout lacks, if the stock changed the layout
-  moved_from: Threads?,    // the picks that were asked for, if the weft was moved
-  ruled_out: Shortage?,    // what's lacking at the length that the weft would have moved to
+  ending: Ending,
 }
 
 // The stock covers the plan, or there's no length to check it for.
@@ -42,10 +41,10 @@ spec fn is_fitted(fitted: Plan, brief: Brief) -> Bool {
 // The design has that plan, but for a weft that was moved. It's moved only on request, that makes
 // no yarn short, and the findings say just when it was, and from where.
 spec fn is_made_from(design: Design, fitted: Plan, brief: Brief) -> Bool {
-  if design.findings is some(found) and found.moved_from is some(asked) {
+  if design.findings is some(found) and found.ending.verdict is :moved(asked) {
     brief.end_well
-      and ending.is_moved(design.plan, fitted)
-      and ending.makes_no_yarn_short(design.plan, fitted, found.supply)
+      and is_moved(design.plan, fitted)
+      and makes_no_yarn_short(design.plan, fitted, found.supply)
       and fitted.scarf.picks == asked
   } else {
     design.plan == fitted
@@ -60,7 +59,7 @@ spec fn accounts_for(design: Design, best: Plan) -> Bool {
       and found.supply.lacks(shortage.yards, best)
       and best.scarf.picks == shortage.picks
   } else {
-    design.plan == best or ending.is_moved(design.plan, best)
+    design.plan == best or is_moved(design.plan, best)
   }
 }
 
@@ -86,22 +85,24 @@ pub fn choose(brief: Brief) -> Design {
     }
   }
 
-  best = fit.fit(brief.sett, brief.scarf, brief.center)
-  supply = brief.supply else return Design { plan: best, findings: none }
-  (fitted, passed_over) = suit_stock(best, brief, supply)
-  ruled_out = if brief.end_well { ending.ruled_out(fitted, supply) } else { none }
-  if brief.end_well and ending.move_weft(fitted, supply) is some(moved) {
-    findings = Findings { supply, passed_over, moved_from: fitted.picks(), ruled_out }
-    return Design { plan: moved, findings }
+  var plan = fit.fit(brief.sett, brief.scarf, brief.center)
+  supply = brief.supply else return Design { plan, findings: none }
+  passed_over = suit_stock(edit plan, brief, supply)
+  ending = if brief.end_well {
+    move_weft(edit plan, supply)
+  } else {
+    Ending { verdict: judge(plan) }
   }
 
-  Design { plan: fitted, findings: Findings { supply, passed_over, moved_from: none, ruled_out } }
+  Design { plan, findings: Findings { supply, passed_over, ending } }
 }
 
-// Returns the best-looking layout, or else one that the stock covers and what the best one lacks.
-fn suit_stock(take best: Plan, brief: Brief, supply: Supply) -> (Plan, Shortage?) {
-  if supply.covers(best) { return (best, none) }
-  thriftier =
-    fit.fit_to_stock(brief.sett, brief.scarf, brief.center, supply) else return (best, none)
-  (thriftier, Shortage { picks: best.picks(), yards: supply.shortfalls(best) })
+// If the stock doesn't cover the plan but covers another, takes that one, and returns what the
+// first one lacks.
+fn suit_stock(edit plan: Plan, brief: Brief, supply: Supply) -> Shortage? {
+  if supply.covers(plan) { return none }
+  thriftier = try fit.fit_to_stock(brief.sett, brief.scarf, brief.center, supply)
+  shortage = Shortage { picks: plan.picks(), yards: supply.shortfalls(plan) }
+  plan = thriftier
+  shortage
 }

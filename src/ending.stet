@@ -6,9 +6,29 @@ import ./sett { Threads, max_threads }
 import ./winding { last_runs, span }
 import ./yardage { Shortage, Supply }
 
-pub fn weft_ends_well(plan: Plan) -> Bool { edges.worse_end(plan.weft, plan) == :broad_stripe }
+pub type Verdict =
+  | too_short(picks_needed: Int)  // it can't hold every stripe whole on both sides
+  | good
+  | poor(shorter: Threads?, longer: Threads?)  // with the nearest lengths that end well
+  | moved(from: Threads)                       // it ended poorly at those picks
 
-pub spec fn is_same_sett(plan: Plan, other: Plan) -> Bool {
+// If the stock rules out the length that the weft would have moved to, `ruled_out` is the reason.
+pub data Ending { verdict: Verdict, ruled_out: Shortage? = none }
+
+// The sett is fitted to the width alone, so that a short sample can be woven on the scarf's warp.
+// That leaves the weft to end wherever its length falls.
+pub fn judge(plan: Plan) -> Verdict {
+  (picks, needed) = (plan.picks(), span(plan.reduced))
+  if picks < needed { return :too_short(needed) }
+  if weft_ends_well(plan) { return :good }
+
+  lengths = good_weft_lengths(plan)
+  :poor(lengths.last_where(good => good < picks), lengths.first_where(good => good > picks))
+}
+
+fn weft_ends_well(plan: Plan) -> Bool { edges.worse_end(plan.weft, plan) == :broad_stripe }
+
+spec fn is_same_sett(plan: Plan, other: Plan) -> Bool {
   plan.original == other.original
     and plan.reduced == other.reduced
     and plan.scarf.thinnest == other.scarf.thinnest
@@ -17,7 +37,7 @@ pub spec fn is_same_sett(plan: Plan, other: Plan) -> Bool {
 
 // Returns, in order, each number of picks at which the plan's sett would have every stripe whole on
 // both sides, and two good ends that are equal. In pairs, they have to be even too.
-pub fn good_weft_lengths(plan: Plan) -> List<Threads> {
+fn good_weft_lengths(plan: Plan) -> List<Threads> {
   // Asking again for one of these gives such a weft, as long as it gives the same sett.
   claim every picks in result {
     every again: Plan {
@@ -52,12 +72,6 @@ pub fn good_weft_lengths(plan: Plan) -> List<Threads> {
   }
 
   lengths
-}
-
-// Returns the last of those lengths that's shorter than `picks`, and the first that's longer.
-pub fn nearest_good_lengths(plan: Plan, picks: Int) -> (Threads?, Threads?) {
-  lengths = good_weft_lengths(plan)
-  (lengths.last_where(good => good < picks), lengths.first_where(good => good > picks))
 }
 
 // Only the weft differs, and it ends well, with equal ends and every stripe whole on both sides.
@@ -99,42 +113,53 @@ spec fn are_new_shortfalls(
   }
 }
 
-// Returns the plan with its weft moved, or none if the weft stays as it is.
-pub fn move_weft(plan: Plan, supply: Supply) -> Plan? {
-  claim if result is some(moved) { is_moved(moved, plan) }
-  claim if result is some(moved) { makes_no_yarn_short(moved, plan, supply) }
-  claim if weft_ends_well(plan) or plan.weft.threads() < span(plan.reduced) { result is none }
+// Moves a weft that ends poorly to the nearer length that ends well, or else to the farther. The
+// layout may have been chosen to suit the stock, so a move mustn't make a yarn run short.
+pub fn move_weft(edit plan: Plan, supply: Supply) -> Ending {
+  claim if result.verdict is :moved(from) {
+    is_moved(plan, old plan) and from == (old plan).weft.threads()
+  } else {
+    plan == old plan
+  }
 
-  picks = try plan.scarf.picks
-  if picks < span(plan.reduced) or weft_ends_well(plan) { return none }
+  claim makes_no_yarn_short(plan, old plan, supply)
+  claim if weft_ends_well(old plan) or (old plan).weft.threads() < span((old plan).reduced) {
+    plan == old plan
+  }
 
-  (shorter, longer) = nearest_good_lengths(plan, picks)
-  is_shorter_nearer =
-    shorter is some(below) and longer is some(above) and picks - below < above - picks
-  (first, second) = if is_shorter_nearer { (shorter, longer) } else { (longer, shorter) }
-  move_to(first, plan, supply) else move_to(second, plan, supply)
-}
-
-// If the stock rules out the length that the weft would move to without it, returns the reason.
-pub fn ruled_out(plan: Plan, supply: Supply) -> Shortage? {
   // Only a yarn that was enough is named, and with just the yards that it would lack.
-  claim if result is some(shortage) {
+  claim if result.ruled_out is some(shortage) {
     any wanted: Plan {
-      is_moved(wanted, plan)
+      is_moved(wanted, old plan)
         and wanted.scarf.picks == shortage.picks
-        and are_new_shortfalls(shortage.yards, wanted, plan, supply)
+        and are_new_shortfalls(shortage.yards, wanted, old plan, supply)
     }
   }
 
-  wanted = try move_weft(plan, Supply { ..supply, stock: Map() })
-  yards = new_shortfalls(wanted, plan, supply)
-  if yards.is_empty() { none } else { Shortage { picks: try wanted.scarf.picks, yards } }
+  (asked, verdict) = (plan.picks(), judge(plan))
+  :poor(shorter, longer) = verdict else return Ending { verdict }
+  (some(nearer), farther) = nearer_first(asked, shorter, longer) else return Ending { verdict }
+
+  ruled_out = try_move(edit plan, nearer, supply)
+  has_moved =
+    ruled_out is none or (farther is some(picks) and try_move(edit plan, picks, supply) is none)
+  Ending { verdict: if has_moved { :moved(asked) } else { verdict }, ruled_out }
 }
 
-// The layout may have been chosen to suit the stock, so a move mustn't make a yarn run short.
-fn move_to(picks: Threads?, plan: Plan, supply: Supply) -> Plan? {
-  moved = plan.with_picks(try picks)
-  if new_shortfalls(moved, plan, supply).is_empty() { moved } else { none }
+// A tie goes to the longer, and if there's only one length it comes first.
+fn nearer_first(picks: Threads, shorter: Threads?, longer: Threads?) -> (Threads?, Threads?) {
+  above = longer else return (shorter, none)
+  is_shorter_nearer = shorter is some(below) and picks - below < above - picks
+  if is_shorter_nearer { (shorter, longer) } else { (longer, shorter) }
+}
+
+// Gives the weft these picks, or else returns the shortage that rules them out.
+fn try_move(edit plan: Plan, picks: Threads, supply: Supply) -> Shortage? {
+  moved = plan.with_picks(picks)
+  yards = new_shortfalls(moved, plan, supply)
+  if not yards.is_empty() { return Shortage { picks, yards } }
+  plan = moved
+  none
 }
 
 // Leaves out the yarns that were short before the move, since those never limit it.

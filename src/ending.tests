@@ -17,7 +17,15 @@ fn stock_for(picks: Threads) -> Supply {
 }
 
 fn moved_picks(picks: Threads, supply: Supply = unchecked) -> Int? {
-  move_weft(plan_of(picks), supply)?.scarf.picks
+  var plan = plan_of(picks)
+  if move_weft(edit plan, supply).verdict is :moved(_) { plan.scarf.picks } else { none }
+}
+
+test "a weft is too short, ends well, or ends poorly between lengths that would end well" {
+  expect judge(plan_of(each(1, 107))) == :too_short(108)
+  expect judge(plan_of(each(108, 123))) == :poor(none, 124)
+  expect judge(plan_of(each(124, 204, 228))) == :good
+  expect judge(plan_of(each(205, 227))) == :poor(204, 228)
 }
 
 test "a weft moves to the nearer length, or to the longer on a tie" {

@@ -3,14 +3,14 @@ import unicode
 import unicode/wrapping
 import ./design { Design, Findings }
 import ./edges
-import ./ending
+import ./ending { Verdict }
 import ./looks
 import ./measure { Density }
 import ./plan { Plan }
 import ./scale
 import ./sett { Sett, Threads }
 import ./unit { Unit }
-import ./winding { Winding, span }
+import ./winding { Winding }
 import ./yardage { Shortage, Supply, needs, take_up_percent }
 
 const line_width = 72.0
@@ -127,13 +127,8 @@ fn weft_order(plan: Plan, found: Findings) -> Text {
   words = plan.weft.runs.map(run => "{plan.reduced.stripes[run.stripe].yarn}{run.threads}")
   lines = wrapping.at_spaces(words.join(" "), line_width, line => F64(line.size))
   shuttle = if plan.scarf.unit.splits(plan.weft.runs[0].threads) { odd_first_stripe } else { "" }
-  remark = if found.moved_from is some(asked) {
-    move_remark(asked, picks, found.supply.density)
-  } else {
-    weft_remark(plan, picks)
-  }
-
-  reason = found.ruled_out.map(shortage => shortage_lines("At", shortage, plan)) else ""
+  remark = weft_remark(found.ending.verdict, picks, found.supply.density)
+  reason = found.ending.ruled_out.map(shortage => shortage_lines("At", shortage, plan)) else ""
   "Weft: {picks} picks, from top to bottom\n" + lines.join("\n") + "\n" + remark + reason + shuttle
 }
 
@@ -149,27 +144,21 @@ fn shortage_lines(opening: Str, shortage: Shortage, printed: Plan) -> Text {
   lines
 }
 
-fn move_remark(from: Threads, picks: Threads, density: Density) -> Text {
-  tenths = measure.tenths_of_inch(picks, density)
-  inches = "{tenths / 10}.{tenths % 10}"
-  "The weft was moved from {from} picks to end well. It's now {inches} inches.\n"
-}
-
-// The sett is fitted to the width alone, so that a short sample can be woven on the scarf's warp.
-fn weft_remark(plan: Plan, picks: Int) -> Text {
-  wanted = span(plan.reduced)
-  if picks < wanted {
-    return "This weft is too short to hold every stripe whole on both sides.\n"
-      + "That takes {wanted} picks.\n"
-  }
-
-  if ending.weft_ends_well(plan) { return "" }
-  match ending.nearest_good_lengths(plan, picks) {
-    (some(shorter), some(longer)) =>
+fn weft_remark(verdict: Verdict, picks: Threads, density: Density) -> Text {
+  match verdict {
+    :too_short(needed) => "This weft is too short to hold every stripe whole on both sides.\n"
+      + "That takes {needed} picks.\n"
+    :good => ""
+    :poor(some(shorter), some(longer)) =>
       "The weft ends poorly. It would end well at {shorter} or {longer} picks.\n"
-    (some(only), none) | (none, some(only)) =>
+    :poor(some(only), none) | :poor(none, some(only)) =>
       "The weft ends poorly. It would end well at {only} picks.\n"
-    (none, none) => "The weft ends poorly.\n"
+    :poor(none, none) => "The weft ends poorly.\n"
+    :moved(from) => {
+      tenths = measure.tenths_of_inch(picks, density)
+      inches = "{tenths / 10}.{tenths % 10}"
+      "The weft was moved from {from} picks to end well. It's now {inches} inches.\n"
+    }
   }
 }
 
