@@ -1,7 +1,7 @@
 // Fits a sett to a scarf, by trying each pivot in the center at a range of scales.
+import ./distortion { Distortion, carries_over, is_within }
 import ./looks
 import ./plan { Plan, Scarf, fits, plan_at, room_for, smaller_takes_less_room, threads_needed }
-import ./proportions { Fraction, Shift, carries_over, is_within, off_by, shift }
 import ./scale { Scale, full_size, reduce }
 import ./sett { Sett }
 import ./yardage { Supply }
@@ -36,8 +36,6 @@ pub spec fn is_near_largest(plan: Plan) -> Bool {
   }
 }
 
-pub spec fn off(plan: Plan) -> Fraction { off_by(plan.original, plan.reduced) }
-
 // If the stock covers a layout that's tried, it covers the plan too, and the plan is at most five
 // points less true. With no stock, every layout counts.
 pub spec fn is_true_enough(plan: Plan, sett: Sett, center: Center, supply: Supply?) -> Bool {
@@ -45,7 +43,7 @@ pub spec fn is_true_enough(plan: Plan, sett: Sett, center: Center, supply: Suppl
     if answers(layout, sett, plan.scarf, center)
         and is_tried(layout)
         and is_covered(layout, supply) {
-      is_covered(plan, supply) and is_within(5, off(plan), off(layout))
+      is_covered(plan, supply) and is_within(5, distortion.of(plan), distortion.of(layout))
     }
   }
 }
@@ -110,7 +108,7 @@ pub fn fit_to_stock(sett: Sett, scarf: Scarf, center: Center, supply: Supply) ->
   // It finds one whenever the stock covers a layout that's tried, so the limit causes no shortage.
   claim every layout: Plan {
     if answers(layout, sett, scarf, center) and is_tried(layout) and supply.is_enough_for(layout) {
-      result is some(plan) and is_within(5, off(plan), off(layout))
+      result is some(plan) and is_within(5, distortion.of(plan), distortion.of(layout))
     }
   }
 
@@ -123,7 +121,7 @@ fn search(sett: Sett, scarf: Scarf, center: Center, supply: Supply?) -> Plan? {
   claim every layout: Plan {
     if (center != :last and is_choice(layout, sett, scarf, supply))
         or (center != :first and is_choice(layout, sett.flipped(), scarf, supply)) {
-      result is some(plan) and is_within(5, off(plan), off(layout))
+      result is some(plan) and is_within(5, distortion.of(plan), distortion.of(layout))
     }
   }
 
@@ -132,13 +130,15 @@ fn search(sett: Sett, scarf: Scarf, center: Center, supply: Supply?) -> Plan? {
   if center != :first { find_truer(edit truest, sett.flipped(), scarf, supply) }
 
   var best = try truest
-  least = shift(best.original, best.reduced)
+  least = distortion.exact(best.original, best.reduced)
   if center != :last { improve(edit best, sett, scarf, supply, least) }
   if center != :first { improve(edit best, sett.flipped(), scarf, supply, least) }
   prove every layout: Plan {
-    if is_within(0, least.exact(), off(layout)) { is_within(5, off(best), off(layout)) }
+    if is_within(0, least.fraction(), distortion.of(layout)) {
+      is_within(5, distortion.of(best), distortion.of(layout))
+    }
   } by {
-    carries_over(5, off(best), least.exact(), off(layout))
+    carries_over(5, distortion.of(best), least.fraction(), distortion.of(layout))
   }
 
   best
@@ -158,12 +158,12 @@ fn find_truer(edit truest: Plan?, sett: Sett, scarf: Scarf, supply: Supply?) {
   }
 
   claim if old truest is some(rival) {
-    truest is some(plan) and is_within(0, off(plan), off(rival))
+    truest is some(plan) and is_within(0, distortion.of(plan), distortion.of(rival))
   }
 
   claim every layout: Plan {
     if is_choice(layout, sett, scarf, supply) {
-      truest is some(plan) and is_within(0, off(plan), off(layout))
+      truest is some(plan) and is_within(0, distortion.of(plan), distortion.of(layout))
     }
   }
 
@@ -180,59 +180,64 @@ fn find_truer(edit truest: Plan?, sett: Sett, scarf: Scarf, supply: Supply?) {
     }
   }
 
-  var least = truest.map(plan => shift(plan.original, plan.reduced))
+  var least = truest.map(plan => distortion.exact(plan.original, plan.reduced))
   spec before = truest
   for step in 0..steps + 1 {
     invariant (least is none) == (truest is none)
-    invariant if truest is some(plan) and least is some(known) { known.exact() == off(plan) }
+    invariant if truest is some(plan) and least is some(known) {
+      known.fraction() == distortion.of(plan)
+    }
+
     invariant if before is some(rival) {
-      truest is some(plan) and is_within(0, off(plan), off(rival))
+      truest is some(plan) and is_within(0, distortion.of(plan), distortion.of(rival))
     }
 
     invariant every layout: Plan {
       every earlier in 0..step {
         if is_choice(layout, sett, scarf, supply) and is_at_step(layout, largest, earlier) {
-          truest is some(plan) and is_within(0, off(plan), off(layout))
+          truest is some(plan) and is_within(0, distortion.of(plan), distortion.of(layout))
         }
       }
     }
 
     scale = scale_at(largest, step)
-    moved = shift(sett, reduce(sett, scale, scarf.thinnest, scarf.unit))
-    if least is some(rival) and not moved.is_truer_than(rival) { continue }
+    found = distortion.exact(sett, reduce(sett, scale, scarf.thinnest, scarf.unit))
+    if least is some(rival) and not found.is_truer_than(rival) { continue }
     plan = fitting_plan(sett, scale, scarf)
     if supply is some(known) and not known.covers(plan) { continue }
 
     // The new plan is truer than the last, and so than all that the last was as true as.
     prove every other: Plan {
-      if truest is some(rival) and is_within(0, off(rival), off(other)) {
-        is_within(0, off(plan), off(other))
+      if truest is some(rival) and is_within(0, distortion.of(rival), distortion.of(other)) {
+        is_within(0, distortion.of(plan), distortion.of(other))
       }
     } by {
       // Being as true is transitive.
-      if truest is some(rival) { carries_over(0, off(plan), off(rival), off(other)) }
+      if truest is some(rival) {
+        carries_over(0, distortion.of(plan), distortion.of(rival), distortion.of(other))
+      }
     }
 
     // This names the step for the prover, which saves it a long search.
     prove is_at_step(plan, largest, step) and is_tried(plan)
     truest = plan
-    least = moved
+    least = found
   }
 }
 
 // Replaces `best` with any better plan that's centered on the sett's first stripe, and whose
 // proportions are close to the truest.
-fn improve(edit best: Plan, sett: Sett, scarf: Scarf, supply: Supply?, truest: Shift) {
+fn improve(edit best: Plan, sett: Sett, scarf: Scarf, supply: Supply?, truest: Distortion) {
   claim best == old best or (best.original == sett and best.scarf == scarf)
   claim best == old best or (is_near_largest(best) and is_tried(best))
   claim if supply is some(known) { best == old best or known.is_enough_for(best) }
-  claim best == old best or is_within(5, off(best), truest.exact())
+  claim best == old best or is_within(5, distortion.of(best), truest.fraction())
 
   largest = largest_scale(sett, scarf) else return
   for step in 0..=steps {
     plan = fitting_plan(sett, scale_at(largest, step), scarf)
     if not looks.is_better(plan, best) { continue }
-    if not shift(sett, plan.reduced).is_close_to(truest) { continue }
+    if not distortion.exact(sett, plan.reduced).is_close_to(truest) { continue }
     if supply is some(known) and not known.covers(plan) { continue }
 
     // As above, naming the step saves the prover a long search.

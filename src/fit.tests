@@ -111,8 +111,8 @@ fn tried_layouts(original: Sett, scarf: Scarf, center: Center) -> List<Plan> {
   layouts
 }
 
-// Returns how far off a layout is in percentage points, as a numerator and a denominator.
-fn points_off(layout: Plan) -> (i128, i128) {
+// A model of the distortion, in percentage points, as a numerator and a denominator.
+fn model_distortion(layout: Plan) -> (i128, i128) {
   (was, now) = (whole_repeat(layout.original), whole_repeat(layout.reduced))
   (was_total, now_total) = (was.sum(), now.sum())
   var change = 0
@@ -125,16 +125,16 @@ fn whole_repeat(sett: Sett) -> List<Int> {
   counts + counts[1..counts.size - 1].reversed()
 }
 
-fn is_within_five(off: (i128, i128), other: (i128, i128)) -> Bool {
-  off.0 * other.1 <= (other.0 + 5 * other.1) * off.1
+fn is_within_five(points: (i128, i128), other: (i128, i128)) -> Bool {
+  points.0 * other.1 <= (other.0 + 5 * other.1) * points.1
 }
 
 // Sets aside each layout that's off by over five points more than some other.
 fn true_enough(layouts: [Plan]) -> List<Plan> {
-  all_off = Set.of(layouts.map(layout => points_off(layout)))
+  all_points = Set.of(layouts.map(layout => model_distortion(layout)))
   layouts.filter(layout => {
-    off = points_off(layout)
-    all_off.all(other => is_within_five(off, other))
+    points = model_distortion(layout)
+    all_points.all(other => is_within_five(points, other))
   })
 }
 
@@ -209,7 +209,7 @@ test "a stock that's just enough for one of the layouts gets the best that it co
   expect fit_to_stock(original, scarf, :either, supply) is some(found)
     and supply.covers(found)
     and found == model_choice(covered)
-    and is_within_five(points_off(found), points_off(layout))
+    and is_within_five(model_distortion(found), model_distortion(layout))
 }
 
 // The claims would allow two thirds of the largest scale every time, so this asks for a reason.
@@ -229,7 +229,7 @@ test "a larger layout is passed over only for something that's gained" (
   layout = plan_at(centered, top - top * each(0, step) / 600, scarf) else return
   chosen = fit(original, scarf)
 
-  expect is_within_five(points_off(chosen), points_off(layout))
+  expect is_within_five(model_distortion(chosen), model_distortion(layout))
   if not true_enough(tried_layouts(original, scarf, :either)).has(layout) { return }
 
   expect Int(edges.worse_edge(chosen)) <= Int(edges.worse_edge(layout))
@@ -239,6 +239,8 @@ test "a larger layout is passed over only for something that's gained" (
   // Each 1% of truer proportions is worth 4% of the repeat, and so are equal sides or even edges.
   is_uneven = looks.has_odd_thread(layout) or looks.has_odd_edges(layout)
   lost = 1.0 - F64(chosen.reduced.repeat()) / F64(layout.reduced.repeat())
-  gained = looks.distortion(layout) - looks.distortion(chosen) + if is_uneven { 0.01 } else { 0.0 }
+  gained = distortion.in_floats(layout)
+    - distortion.in_floats(chosen)
+    + if is_uneven { 0.01 } else { 0.0 }
   if lost > 0.0 { expect lost <= 4.0 * gained }
 }

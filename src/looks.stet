@@ -1,5 +1,6 @@
 // Judges which of two plans makes the better scarf. This is taste, and the search limits how much
 // of the proportions it may cost.
+import ./distortion
 import ./edges { worse_edge }
 import ./plan { Plan }
 
@@ -19,7 +20,7 @@ fn is_unchanged(plan: Plan) -> Bool { plan.reduced == plan.original }
 // Shrinking is counted by its logarithm, so that only the ratio of two plans' sizes matters.
 fn cost(plan: Plan) -> F64 {
   unevenness = if has_odd_thread(plan) or has_odd_edges(plan) { odd_thread_cost } else { 0.0 }
-  distortion(plan) - shrink_cost * F64(plan.reduced.repeat()).ln() + unevenness
+  distortion.in_floats(plan) - shrink_cost * F64(plan.reduced.repeat()).ln() + unevenness
 }
 
 // Whether one side has a thread more than the other.
@@ -29,16 +30,3 @@ pub fn has_odd_thread(plan: Plan) -> Bool {
 
 // Whether each edge has a single thread left over from the pairs.
 pub fn has_odd_edges(plan: Plan) -> Bool { plan.scarf.unit.splits(plan.warp.runs[0].threads) }
-
-// Returns the share of the repeat, from 0 to 1, that reducing has moved from one stripe to another.
-pub fn distortion(plan: Plan) -> F64 {
-  (old_repeat, new_repeat) = (F64(plan.original.repeat()), F64(plan.reduced.repeat()))
-  var change = 0.0
-  for at, before in plan.original.stripes {
-    after = plan.reduced.stripes[at]
-    copies = if plan.original.is_pivot(at) { 1.0 } else { 2.0 }
-    change += copies * (F64(after.threads) / new_repeat - F64(before.threads) / old_repeat).abs()
-  }
-
-  change / 2.0  // Whatever moved was counted once as a loss and once as a gain.
-}

@@ -286,6 +286,17 @@ test "a good edge is still worth less than that" with scenarios {
   })
 }
 
+test "the distortion's floats decide a tie, and the last digit" with scenarios {
+  with_tool(() => {
+    // Either pivot is exactly as true in the center, and with no rounding the first would win.
+    expect run_command("K6 R3 Y4 G11 --threads 14").stdout.contains(": G/2 Y2 R2 K/2\n")
+
+    // This is exactly 28.75%.
+    expect run_command("R63 LG17 --threads 4 --repeats 2 --thinnest 1").stdout
+      .contains("its proportions are off by 28.7%.\n")
+  })
+}
+
 const changed_for_stock =
   "The best-looking layout needs more yarn than you have, so here is one that doesn't.\n"
 

@@ -17,7 +17,7 @@ pub data Printout {
   says_stock_is_enough: Bool,  // it says that the layout was changed to one that the stock covers
   sett: List<Band>,
   changes: List<Change>,
-  percent_off: F64,
+  distortion: F64,  // in percent
   says_edges_are_good: Bool,
   says_sides_match: Bool,
   says_edges_are_odd: Bool,
@@ -35,7 +35,7 @@ pub data Printout {
 
 pub fn read(stdout: Str) -> Printout {
   sett = section(stdout, "Sett, from the center out: ") else panic("there's no sett")
-  off = section(stdout, "proportions are off by ") else panic("there's no word on proportions")
+  percent = section(stdout, "proportions are off by ") else panic("there's no word on proportions")
   warp = section(stdout, "Warp: ") else panic("there's no winding list")
   has_pairs = cells(warp[1]).has("Pairs")
   weft = section(before_weft_remarks(stdout), "Weft: ")
@@ -47,7 +47,7 @@ pub fn read(stdout: Str) -> Printout {
     says_stock_is_enough: stdout.contains("so here is one that doesn't"),
     sett: bands(sett[0]),
     changes: sett[2..sett.size - 1].map(line => change(line)),
-    percent_off: off[0].cut('%').0.to_float() else panic("that isn't a percentage"),
+    distortion: percent[0].cut('%').0.to_float() else panic("that isn't a percentage"),
     says_edges_are_good: stdout.contains("The edges fall in a broad stripe."),
     says_sides_match: stdout.contains("The two sides match exactly."),
     says_edges_are_odd: stdout.contains("exactly.\nEach edge has a single thread left over"),

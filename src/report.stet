@@ -2,6 +2,7 @@
 import unicode
 import unicode/wrapping
 import ./design { Design, Findings }
+import ./distortion
 import ./edges
 import ./ending { Verdict }
 import ./looks
@@ -59,7 +60,7 @@ fn stripe_table(plan: Plan) -> Text {
 
 fn layout(plan: Plan) -> Text {
   repeats = F64(plan.scarf.threads) / F64(plan.reduced.repeat())
-  moved = 100.0 * looks.distortion(plan)
+  percent = 100.0 * distortion.in_floats(plan)
   edge_remark = match edges.worse_edge(plan) {
     :broad_stripe => "The edges fall in a broad stripe."
     :thin_line =>
@@ -77,7 +78,7 @@ fn layout(plan: Plan) -> Text {
   }
 
   """
-    The scarf is {repeats.to_fixed(2)} repeats wide, and its proportions are off by {moved.to_fixed(1)}%.
+    The scarf is {repeats.to_fixed(2)} repeats wide, and its proportions are off by {percent.to_fixed(1)}%.
     {edge_remark}
     {symmetry}
 

@@ -339,7 +339,7 @@ fn Request.check_remarks(self, printed: Printout) {
   // This is what the stripes that grew have gained. It's printed to a tenth of a percent.
   (was, now) = (ring.sum(row => row.was), ring.sum(row => row.now))
   gained = ring.sum(row => max(row.now * was - row.was * now, 0))
-  expect (printed.percent_off - 100.0 * F64(gained) / F64(was * now)).abs() < 0.050001
+  expect (printed.distortion - 100.0 * F64(gained) / F64(was * now)).abs() < 0.050001
 }
 
 // Whatever the rule for it, a stripe that's called broad can't have been lost among the thin lines.
