@@ -4,7 +4,7 @@ import ./ending { Ending, is_moved, judge, makes_no_yarn_short, move_weft }
 import ./fit { Center }
 import ./plan { Plan, Scarf }
 import ./sett { Sett }
-import ./yardage { Shortage, Supply }
+import ./yardage { PlanShortage, Supply }
 
 // What the weaver asked for. Yarn can only be worked out for a length, so those two come together.
 pub data Brief { sett: Sett, scarf: Scarf, center: Center, supply: Supply?, end_well: Bool }
@@ -15,19 +15,20 @@ pub data Design { plan: Plan, findings: Findings? }
 
 pub data Findings {
   supply: Supply,
-  passed_over: Shortage?,  // what the best-looking layout lacks, if the stock changed the layout
+  // what the best-looking layout lacks, if the stock changed the layout
+  passed_over: PlanShortage?,
   ending: Ending,
 }
 
 // The stock covers the plan, or there's no length to check it for.
-pub spec fn Design.has_enough_yarn(self) -> Bool {
-  if @findings is some(found) { found.supply.is_enough_for(@plan) }
+pub spec fn Design.is_covered(self) -> Bool {
+  if @findings is some(found) { found.supply.plan_is_covered(@plan) }
 }
 
-pub fn Design.is_short_of_yarn(self) -> Bool {
-  claim result == not @has_enough_yarn()
+pub fn Design.is_short(self) -> Bool {
+  claim result == not @is_covered()
 
-  @findings is some(found) and not found.supply.covers(@plan)
+  @findings is some(found) and not found.supply.covers_plan(@plan)
 }
 
 // The plan is for the sett and the scarf that were asked for, and it's never over five points less
@@ -55,8 +56,8 @@ spec fn is_made_from(design: Design, fitted: Plan, brief: Brief) -> Bool {
 // say just what it lacks, at the length that was asked for.
 spec fn accounts_for(design: Design, best: Plan) -> Bool {
   if design.findings is some(found) and found.passed_over is some(shortage) {
-    not found.supply.is_enough_for(best)
-      and found.supply.lacks(shortage.yards, best)
+    not found.supply.plan_is_covered(best)
+      and found.supply.plan_is_short_by(best, shortage.yards_by_yarn)
       and best.scarf.picks == shortage.picks
   } else {
     design.plan == best or is_moved(design.plan, best)
@@ -73,7 +74,7 @@ pub fn choose(brief: Brief) -> Design {
   claim if succeeds { identical(result.findings?.supply, brief.supply) }
 
   // A layout that was changed to suit the stock is covered by it, even once its weft is moved.
-  claim if succeeds and result.findings?.passed_over is not none { result.has_enough_yarn() }
+  claim if succeeds and result.findings?.passed_over is not none { result.is_covered() }
 
   // The best-looking layout is found without the stock.
   claim if succeeds {
@@ -99,10 +100,10 @@ pub fn choose(brief: Brief) -> Design {
 
 // If the stock doesn't cover the plan but covers another, takes that one, and returns what the
 // first one lacks.
-fn suit_stock(edit plan: Plan, brief: Brief, supply: Supply) -> Shortage? {
-  if supply.covers(plan) { return none }
+fn suit_stock(edit plan: Plan, brief: Brief, supply: Supply) -> PlanShortage? {
+  if supply.covers_plan(plan) { return none }
   thriftier = try fit.fit_to_stock(brief.sett, brief.scarf, brief.center, supply)
-  shortage = Shortage { picks: plan.picks(), yards: supply.shortfalls(plan) }
+  shortage = supply.plan_shortage(plan)
   plan = thriftier
   shortage
 }

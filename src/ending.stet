@@ -4,7 +4,7 @@ import ./edges
 import ./plan { Plan }
 import ./sett { Threads, max_threads }
 import ./winding { last_runs, span }
-import ./yardage { Shortage, Supply }
+import ./yardage { PlanShortage, Supply }
 
 pub type Verdict =
   | too_short(picks_needed: Int)  // it can't hold every stripe whole on both sides
@@ -13,7 +13,7 @@ pub type Verdict =
   | moved(from: Threads)                       // it ended poorly at those picks
 
 // If the stock rules out the length that the weft would have moved to, `ruled_out` is the reason.
-pub data Ending { verdict: Verdict, ruled_out: Shortage? = none }
+pub data Ending { verdict: Verdict, ruled_out: PlanShortage? = none }
 
 // The sett is fitted to the width alone, so that a short sample can be woven on the scarf's warp.
 // That leaves the weft to end wherever its length falls.
@@ -92,23 +92,18 @@ pub spec fn is_moved(moved: Plan, plan: Plan) -> Bool {
 // Each yarn that was enough before the move still is, whether or not the others were.
 pub spec fn makes_no_yarn_short(moved: Plan, plan: Plan, supply: Supply) -> Bool {
   every stripe in plan.reduced.stripes {
-    if supply.has_enough(stripe.yarn, plan) { supply.has_enough(stripe.yarn, moved) }
+    if supply.yarn_is_covered(stripe.yarn, plan) { supply.yarn_is_covered(stripe.yarn, moved) }
   }
 }
 
 // A yarn is listed just if the move would make it short, with the yards that it would then lack.
-spec fn are_new_shortfalls(
-  listed: Map<Text, Int>,
-  moved: Plan,
-  plan: Plan,
-  supply: Supply,
-) -> Bool {
+spec fn is_newly_short_by(listed: Map<Text, Int>, moved: Plan, plan: Plan, supply: Supply) -> Bool {
   every stripe in plan.reduced.stripes {
-    was_enough = supply.has_enough(stripe.yarn, plan)
+    was_enough = supply.yarn_is_covered(stripe.yarn, plan)
     if listed.get(stripe.yarn) is some(more) {
-      was_enough and supply.is_short_by(more, stripe.yarn, moved)
+      was_enough and supply.yarn_is_short_by(stripe.yarn, more, moved)
     } else {
-      not was_enough or supply.has_enough(stripe.yarn, moved)
+      not was_enough or supply.yarn_is_covered(stripe.yarn, moved)
     }
   }
 }
@@ -132,7 +127,7 @@ pub fn move_weft(edit plan: Plan, supply: Supply) -> Ending {
     any wanted: Plan {
       is_moved(wanted, old plan)
         and wanted.scarf.picks == shortage.picks
-        and are_new_shortfalls(shortage.yards, wanted, old plan, supply)
+        and is_newly_short_by(shortage.yards_by_yarn, wanted, old plan, supply)
     }
   }
 
@@ -154,19 +149,20 @@ fn nearer_first(picks: Threads, shorter: Threads?, longer: Threads?) -> (Threads
 }
 
 // Gives the weft these picks, or else returns the shortage that rules them out.
-fn try_move(edit plan: Plan, picks: Threads, supply: Supply) -> Shortage? {
+fn try_move(edit plan: Plan, picks: Threads, supply: Supply) -> PlanShortage? {
   moved = plan.with_picks(picks)
-  yards = new_shortfalls(moved, plan, supply)
-  if not yards.is_empty() { return Shortage { picks, yards } }
+  yards_by_yarn = newly_short_yarns(moved, plan, supply)
+  if not yards_by_yarn.is_empty() { return PlanShortage { picks, yards_by_yarn } }
   plan = moved
   none
 }
 
 // Leaves out the yarns that were short before the move, since those never limit it.
-fn new_shortfalls(moved: Plan, plan: Plan, supply: Supply) -> Map<Text, Int> {
-  claim if moved.reduced == plan.reduced { are_new_shortfalls(result, moved, plan, supply) }
+fn newly_short_yarns(moved: Plan, plan: Plan, supply: Supply) -> Map<Text, Int> {
+  claim if moved.reduced == plan.reduced { is_newly_short_by(result, moved, plan, supply) }
 
-  (before, after) = (supply.shortfalls(plan), supply.shortfalls(moved))
+  before = supply.plan_shortage(plan).yards_by_yarn
+  after = supply.plan_shortage(moved).yards_by_yarn
   added = after.filter((yarn, _) => not before.has(yarn))
   prove every yarn: Text {
     added.get(yarn) == if before.has(yarn) { none } else { after.get(yarn) }

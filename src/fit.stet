@@ -49,7 +49,7 @@ pub spec fn is_true_enough(plan: Plan, sett: Sett, center: Center, supply: Suppl
 }
 
 pub spec fn is_covered(plan: Plan, supply: Supply?) -> Bool {
-  if supply is some(known) { known.is_enough_for(plan) }
+  if supply is some(known) { known.plan_is_covered(plan) }
 }
 
 // The layout is one of the 201 for its pivot, from the largest scale down to two thirds of that.
@@ -103,11 +103,13 @@ pub fn fit(sett: Sett, scarf: Scarf, center: Center = :either) -> Plan {
 // Makes the same choice among just the plans that the stock covers, if it finds any.
 pub fn fit_to_stock(sett: Sett, scarf: Scarf, center: Center, supply: Supply) -> Plan? {
   claim if result is some(plan) { answers(plan, sett, scarf, center) and is_near_largest(plan) }
-  claim if result is some(plan) { is_tried(plan) and supply.is_enough_for(plan) }
+  claim if result is some(plan) { is_tried(plan) and supply.plan_is_covered(plan) }
 
   // It finds one whenever the stock covers a layout that's tried, so the limit causes no shortage.
   claim every layout: Plan {
-    if answers(layout, sett, scarf, center) and is_tried(layout) and supply.is_enough_for(layout) {
+    if answers(layout, sett, scarf, center)
+        and is_tried(layout)
+        and supply.plan_is_covered(layout) {
       result is some(plan) and is_within(5, distortion.of(plan), distortion.of(layout))
     }
   }
@@ -154,7 +156,7 @@ fn find_truer(edit truest: Plan?, sett: Sett, scarf: Scarf, supply: Supply?) {
   }
 
   claim if supply is some(known) {
-    truest == old truest or (truest is some(plan) and known.is_enough_for(plan))
+    truest == old truest or (truest is some(plan) and known.plan_is_covered(plan))
   }
 
   claim if old truest is some(rival) {
@@ -204,7 +206,7 @@ fn find_truer(edit truest: Plan?, sett: Sett, scarf: Scarf, supply: Supply?) {
     found = distortion.exact(sett, reduce(sett, scale, scarf.thinnest, scarf.unit))
     if least is some(rival) and not found.is_truer_than(rival) { continue }
     plan = fitting_plan(sett, scale, scarf)
-    if supply is some(known) and not known.covers(plan) { continue }
+    if supply is some(known) and not known.covers_plan(plan) { continue }
 
     // The new plan is truer than the last, and so than all that the last was as true as.
     prove every other: Plan {
@@ -230,7 +232,7 @@ fn find_truer(edit truest: Plan?, sett: Sett, scarf: Scarf, supply: Supply?) {
 fn improve(edit best: Plan, sett: Sett, scarf: Scarf, supply: Supply?, truest: Distortion) {
   claim best == old best or (best.original == sett and best.scarf == scarf)
   claim best == old best or (is_near_largest(best) and is_tried(best))
-  claim if supply is some(known) { best == old best or known.is_enough_for(best) }
+  claim if supply is some(known) { best == old best or known.plan_is_covered(best) }
   claim best == old best or is_within(5, distortion.of(best), truest.fraction())
 
   largest = largest_scale(sett, scarf) else return
@@ -238,7 +240,7 @@ fn improve(edit best: Plan, sett: Sett, scarf: Scarf, supply: Supply?, truest: D
     plan = fitting_plan(sett, scale_at(largest, step), scarf)
     if not looks.is_better(plan, best) { continue }
     if not distortion.exact(sett, plan.reduced).is_close_to(truest) { continue }
-    if supply is some(known) and not known.covers(plan) { continue }
+    if supply is some(known) and not known.covers_plan(plan) { continue }
 
     // As above, naming the step saves the prover a long search.
     prove is_at_step(plan, largest, step) and is_tried(plan)

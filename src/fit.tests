@@ -179,7 +179,7 @@ test "the choice is the model's for a real tartan, whatever limits the red" {
 
   for yards in 30..70 by 3 {
     supply = Supply { density: 12, waste: 24, stock: Map.of_pairs([("R", yards)]) }
-    covered = layouts.filter(layout => supply.covers(layout))
+    covered = layouts.filter(layout => supply.covers_plan(layout))
     expect fit_to_stock(original, scarf, center, supply) == model_choice(covered)
   }
 }
@@ -205,9 +205,9 @@ test "a stock that's just enough for one of the layouts gets the best that it co
   layout = plan_at(centered, top - top * step / 600, scarf) else return
 
   supply = just_enough_for(layout)
-  covered = tried_layouts(original, scarf, :either).filter(other => supply.covers(other))
+  covered = tried_layouts(original, scarf, :either).filter(other => supply.covers_plan(other))
   expect fit_to_stock(original, scarf, :either, supply) is some(found)
-    and supply.covers(found)
+    and supply.covers_plan(found)
     and found == model_choice(covered)
     and is_within_five(model_distortion(found), model_distortion(layout))
 }

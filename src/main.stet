@@ -91,8 +91,8 @@ fn run(options: Options) {
   // It succeeds only if the stock covers the plan that it printed, and reports no false shortage.
   claim if succeeds { report.describe called }
   claim every report.describe(printed) returned _ {
-    (if succeeds { printed.has_enough_yarn() })
-      and (if fails ShortOfYarn(_) { not printed.has_enough_yarn() })
+    (if succeeds { printed.is_covered() })
+      and (if fails ShortOfYarn(_) { not printed.is_covered() })
   }
 
   check_sett_is_together(Env.args().map(argument => "{argument}"))
@@ -103,7 +103,7 @@ fn run(options: Options) {
   chosen = design.choose(options.brief(tartan))
   if options.out is some(file) { save_picture(file.path(), chosen.plan, dyes, options.zoom) }
   io.write_stdout(report.describe(chosen))
-  if chosen.is_short_of_yarn() { fail ShortOfYarn {} }
+  if chosen.is_short() { fail ShortOfYarn {} }
 }
 
 fn main() -> u8 {

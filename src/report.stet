@@ -12,7 +12,7 @@ import ./scale
 import ./sett { Sett, Threads }
 import ./unit { Unit }
 import ./winding { Winding }
-import ./yardage { Shortage, Supply, needs, take_up_percent }
+import ./yardage { PlanShortage, Supply, needs, take_up_percent }
 
 const line_width = 72.0
 
@@ -23,7 +23,7 @@ const odd_first_stripe = "The first stripe is odd, so start its shuttle from the
 
 pub fn describe(design: Design) -> Text {
   // It says that the layout was changed to suit the stock only if the stock does cover it.
-  proved require if design.findings?.passed_over is not none { design.has_enough_yarn() }
+  proved require if design.findings?.passed_over is not none { design.is_covered() }
 
   plan = design.plan
   var sections: List<Text> = [
@@ -134,10 +134,10 @@ fn weft_order(plan: Plan, found: Findings) -> Text {
 }
 
 // Gives a line to each yarn that would be short, in the order of the printed plan's yarn table.
-fn shortage_lines(opening: Str, shortage: Shortage, printed: Plan) -> Text {
+fn shortage_lines(opening: Str, shortage: PlanShortage, printed: Plan) -> Text {
   var lines = ""
   for yarn in printed.reduced.yarns() {
-    yards = shortage.yards.get(yarn) else continue
+    yards = shortage.yards_by_yarn.get(yarn) else continue
     noun = if yards == 1 { "yard" } else { "yards" }
     lines.add("{opening} {shortage.picks} picks, {yarn} would be short by {yards} {noun}.\n")
   }
@@ -167,7 +167,7 @@ fn yarn_table(plan: Plan, supply: Supply) -> Text {
   var rows: List<List<Text>> = [["Yarn", "Ends", "Picks", "Yards", "Stock"]]
   for need in needs(plan, supply) {
     stock = if need.in_stock is some(yards) { "{yards}" } else { "?" }
-    note = if need.shortfall() > 0 { "short by {need.shortfall()}" } else { "" }
+    note = if need.yards_short() > 0 { "short by {need.yards_short()}" } else { "" }
     rows.push([need.yarn, "{need.ends}", "{need.picks}", "{need.yards}", stock, note])
   }
 

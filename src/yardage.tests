@@ -12,15 +12,15 @@ test "a scarf of 10 by 60 inches, worked by hand" {
   stock: Map<Text, Yards> = Map.of_pairs([("K", 471)])
   found = needs(plan, Supply { density: 20, waste: 24, stock })
   expect found == [
-    Need { yarn: "K", ends: 120, picks: 600, yards: 300 + 184, in_stock: 471 },
-    Need { yarn: "R", ends: 80, picks: 600, yards: 200 + 184, in_stock: none },
+    YarnNeed { yarn: "K", ends: 120, picks: 600, yards: 300 + 184, in_stock: 471 },
+    YarnNeed { yarn: "R", ends: 80, picks: 600, yards: 200 + 184, in_stock: none },
   ]
-  expect found.map(need => need.shortfall()) == [13, 0]
+  expect found.map(need => need.yards_short()) == [13, 0]
 }
 
 test "exactly enough is enough" {
-  expect Need { yarn: "K", ends: 1, picks: 1, yards: 9, in_stock: 9 }.shortfall() == 0
-  expect Need { yarn: "K", ends: 1, picks: 1, yards: 9, in_stock: 8 }.shortfall() == 1
+  expect YarnNeed { yarn: "K", ends: 1, picks: 1, yards: 9, in_stock: 9 }.yards_short() == 0
+  expect YarnNeed { yarn: "K", ends: 1, picks: 1, yards: 9, in_stock: 8 }.yards_short() == 1
 }
 
 test "a yarn that's in several stripes is listed once" {
