@@ -950,9 +950,9 @@ test "a weft stays if its only move would make the yarn run short" with scenario
     scarf = "{narrow_scarf} --length 26 --epi 2 --stock K=74"
     ran = run_command("{scarf} --end-well")
     remark = "It would end well at 58 picks.\n"
-    reason = "At 58 picks, K would be short by 9 yards.\n"
-    expect ran.exit_code == 0 and ran.stdout.contains(remark + reason)
-    expect CommandResult { ..ran, stdout: ran.stdout.replace(reason, "") } == run_command(scarf)
+    reason = "At 58 picks, K would be short by 9 yards."
+    expect ran.exit_code == 0 and ran.stdout.contains("{remark}{reason}\n")
+    expect without_lines(ran, [reason]) == run_command(scarf)
   })
 }
 
@@ -1089,18 +1089,6 @@ test "the help shows --end-well, which takes no value" with scenarios {
 
 type ExtraThreads = Int where 0 <= it <= 300
 
-// Returns the yarn and the count on each line of the printed winding list.
-fn printed_warp(stdout: Str) -> List<(Text, Int)> {
-  (_, some(rest)) = stdout.cut_text("from left to right\n") else panic("there's no winding list")
-  var runs = List<(Text, Int)>()
-  for line in rest.lines()[1..] {
-    [yarn, count, ..] = line.words().list() else panic("a line is too short")
-    runs.push((yarn, count.to_int() else panic("a count isn't a number")))
-  }
-
-  runs
-}
-
 // The claims stop at the Plan, so this checks the spec's rules again on what the weaver reads.
 // Each stripe has a yarn of its own, which says where it went.
 test "the printed list keeps the spec's rules" (counts: SmallCounts, extra: ExtraThreads)
@@ -1109,13 +1097,13 @@ test "the printed list keeps the spec's rules" (counts: SmallCounts, extra: Extr
   words = List.filled_by(counts.size, at => "{yarns[at]}{counts[at]}")
   threads = 4 * counts.size + extra
   with_tool(() => {
-    runs = printed_warp(run_command("{words.join(" ")} -t {threads}").stdout)
-    expect runs.sum(run => run.1) == threads
-    for at in 1..runs.size { expect runs[at].0 != runs[at - 1].0 }
+    runs = printout.read(run_command("{words.join(" ")} -t {threads}").stdout).warp()
+    expect runs.sum(run => run.threads) == threads
+    for at in 1..runs.size { expect runs[at].yarn != runs[at - 1].yarn }
 
     var widths = List<Int>()
     for yarn in yarns {
-      widths.push(runs.filter(run => run.0 == yarn).map(run => run.1).max() else 0)
+      widths.push(runs.filter(run => run.yarn == yarn).map(run => run.threads).max() else 0)
     }
 
     for a in 0..counts.size {
@@ -1147,7 +1135,7 @@ test "a thread or a pair too few is refused, whatever the options" (request: Req
 
 test "what's said of the stock is true of the printed plan" (drawn: Request, surpluses: Surpluses)
     with scenarios {
-  request = Request { ..drawn, length: drawn.length else 12 }
+  request = drawn.with_a_length()
   with_tool(() => {
     best = printout.read(run_command(request.arguments()).stdout)
     stock = stock_near(best, surpluses)
@@ -1199,12 +1187,12 @@ test "adding the yards that are named gives the best-looking layout" (
   drawn: Request,
   surpluses: Surpluses,
 ) with scenarios {
-  request = Request { ..drawn, length: drawn.length else 12 }
+  request = drawn.with_a_length()
   with_tool(() => check_best_layout(request, surpluses, each("", "--end-well")))
 }
 
 test "a weft of the picks that were named ends well" (drawn: Request) with scenarios {
-  request = Request { ..drawn, length: 12, epi: 12 }
+  request = drawn.with_longest_weft()
   with_tool(() => {
     first = printout.read(run_command(request.arguments()).stdout)
     expect first.picks == 144
@@ -1219,6 +1207,16 @@ test "a weft of the picks that were named ends well" (drawn: Request) with scena
   })
 }
 
+// Takes each of these lines out of what was printed, once.
+fn without_lines(take ran: CommandResult, lines: [Text]) -> CommandResult {
+  for line in lines {
+    (above, some(below)) = ran.stdout.cut_text("\n{line}") else panic("it isn't there")
+    ran.stdout = above + below
+  }
+
+  ran
+}
+
 // Runs the request with and without --end-well, and compares the two.
 fn check_end_well(request: Request, surpluses: Surpluses) {
   stock = stock_near(printout.read(run_command(request.arguments()).stdout), surpluses)
@@ -1227,15 +1225,13 @@ fn check_end_well(request: Request, surpluses: Surpluses) {
   (asked, printed) = (printout.read(plain.stdout), printout.read(ran.stdout))
   request.check(asked, stock)
 
-  reasons = request.ruled_out_lines(asked)
+  expect printed.ruled_out == request.ruled_out_lines(asked)
   if request.moved_picks(asked) is some(picks) {
-    request.check_moved(printed, picks, stock, reasons)
+    request.check_moved(printed, picks, stock)
     expect before_weft(ran) == before_weft(plain)
     expect ran.exit_code == if printed.is_short() { 1 } else { 0 }
   } else {
-    // Only the remark on the weft's ends can close with these words.
-    explained = plain.stdout.replace(" picks.\n", " picks.\n{reasons}")
-    expect ran == CommandResult { ..plain, stdout: explained }
+    expect without_lines(ran, printed.ruled_out) == plain
   }
 }
 
@@ -1243,20 +1239,19 @@ test "--end-well moves the weft to a length that was named, and keeps the sett a
   drawn: Request,
   surpluses: Surpluses,
 ) with scenarios {
-  with_tool(() => check_end_well(Request { ..drawn, length: drawn.length else 12 }, surpluses))
+  with_tool(() => check_end_well(drawn.with_a_length(), surpluses))
 }
 
-// Few of those requests have a weft that holds every stripe, and stock that a move could outrun.
+// Few of those requests have stock that a move could outrun.
 test "--end-well does so for a long weft, with no yarn to spare" (drawn: Request) with scenarios {
-  request = Request { ..drawn, length: 12, epi: 12 }
-  with_tool(() => check_end_well(request, [0, 0, 0, 0, 0]))
+  with_tool(() => check_end_well(drawn.with_longest_weft(), [0, 0, 0, 0, 0]))
 }
 
 type YarnPlace = Int where 0 <= it <= 4
 
 test "--end-well does so when one yarn is short already" (drawn: Request, short: YarnPlace)
     with scenarios {
-  request = Request { ..drawn, length: 12, epi: 12 }
+  request = drawn.with_longest_weft()
   surpluses: Surpluses = List.filled_by(5, at => if at == short { -3 } else { 0 })
   with_tool(() => check_end_well(request, surpluses))
 }

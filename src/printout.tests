@@ -29,6 +29,7 @@ pub data Printout {
   says_weft_ends_poorly: Bool,
   better_picks: List<Int>,         // where it says that the weft would end well
   move: Text?,                     // what follows "The weft was moved"
+  ruled_out: List<Text>,           // the "At N picks" lines
   says_first_stripe_is_odd: Bool,  // in the last line of the weft's section
   yarns: List<Yarn>,
 }
@@ -38,9 +39,8 @@ pub fn read(stdout: Str) -> Printout {
   percent = section(stdout, "proportions are off by ") else panic("there's no word on proportions")
   warp = section(stdout, "Warp: ") else panic("there's no winding list")
   has_pairs = cells(warp[1]).has("Pairs")
-  weft = section(before_weft_remarks(stdout), "Weft: ")
-  poor_end = section(stdout, "\nThe weft ends poorly.")
-  wanted = section(stdout, "That takes ")
+  weft = section(stdout, "Weft: ")
+  (stripes, remarks) = split_weft(if weft is some(lines) { lines[1..] } else { [] })
   yarns = section(stdout, "Yarn, with ")
   Printout {
     preface: stdout.cut_text("Sett, from").0,
@@ -54,11 +54,12 @@ pub fn read(stdout: Str) -> Printout {
     ends: number(cells(warp[0])[0]),
     steps: warp[2..].map(line => step(line, has_pairs)),
     picks: weft.map(lines => number(cells(lines[0])[0])),
-    weft: if weft is some(lines) { bands(lines[1..].join(" ")) } else { [] },
-    picks_wanted: wanted.map(lines => number(cells(lines[0])[0])),
-    says_weft_ends_poorly: poor_end is not none,
-    better_picks: cells((poor_end else []).join(" ")).filter_map(word => word.to_int()),
-    move: section(stdout, "\nThe weft was moved ").map(lines => lines.join("\n")),
+    weft: stripes,
+    picks_wanted: remarks.wanted.map(rest => number(cells(rest)[0])),
+    says_weft_ends_poorly: remarks.poor_end is not none,
+    better_picks: cells(remarks.poor_end else "").filter_map(word => word.to_int()),
+    move: remarks.move,
+    ruled_out: remarks.ruled_out,
     says_first_stripe_is_odd: stdout.contains("start its shuttle from the other side.\n\n"),
     yarns: if yarns is some(lines) { lines[2..].map(line => yarn(line)) } else { [] },
   }
@@ -82,8 +83,30 @@ fn section(stdout: Str, heading: Str) -> List<Text>? {
   body.lines().map(line => "{line}")
 }
 
-fn before_weft_remarks(stdout: Str) -> Str {
-  stdout.cut_text("This weft is too").0.cut_text("The weft ").0.cut_text("The first stripe").0
+// The first three are what follows a remark's opening words.
+data WeftRemarks { wanted: Text?, poor_end: Text?, move: Text?, ruled_out: List<Text> }
+
+// The weft's stripes come first. Each line after them has to be a remark, in its proper place.
+fn split_weft(lines: [Text]) -> (List<Band>, WeftRemarks) {
+  first_remark = lines.find_where(line => line.ends_with(".")) else lines.size
+  var rest = copy lines[first_remark..]
+  _ = take_remark(edit rest, "This weft is too short")
+  wanted = take_remark(edit rest, "That takes ")
+  poor_end = take_remark(edit rest, "The weft ends poorly.")
+  move = take_remark(edit rest, "The weft was moved ")
+  var ruled_out = List<Text>()
+  while take_remark(edit rest, "At ") is some(reason) { ruled_out.push("At {reason}") }
+  _ = take_remark(edit rest, "The first stripe is odd")
+  expect rest == []
+
+  (bands(lines[..first_remark].join(" ")), WeftRemarks { wanted, poor_end, move, ruled_out })
+}
+
+// If the first line has this opening, removes it and returns the rest of it.
+fn take_remark(edit lines: List<Text>, opening: Str) -> Text? {
+  rest: Text = try (try lines.first()).strip_prefix(opening)
+  lines.remove(0)
+  rest
 }
 
 fn cells(line: Str) -> List<Text> { line.words().map(word => "{word}") }

@@ -3,14 +3,17 @@
 import ./printout { Band, Change, Printout, threads_of }
 import ./samples { SmallCount }
 
+const longest = 12  // inches
+const densest = 12  // ends per inch
+
 type Counts = List<SmallCount> where 2 <= it.size <= 8
 type YarnCount = Int where 2 <= it <= 5
 type Spare = Int where 0 <= it <= 120
 type Repeats = Int where 1 <= it <= 3
 type Thinnest = Int where 1 <= it <= 4
 type Center = either | first | last
-type Length = Int where 1 <= it <= 12
-type Epi = Int where 1 <= it <= 12
+type Length = Int where 1 <= it <= longest
+type Epi = Int where 1 <= it <= densest
 type Waste = Int where 0 <= it <= 40
 type Tenths = Decimal(1)
 
@@ -49,6 +52,15 @@ pub fn stock_arguments(stock: Stock) -> Text {
 }
 
 const yarns: List<Text> = ["K", "R", "DB", "Y", "G"]
+
+// A stock or --end-well needs a length, so a request that has none gets the longest.
+pub fn Request.with_a_length(self) -> Request { Request { ..self, length: @length else longest } }
+
+// Only a weft that holds every stripe can end poorly or be moved, and few generated ones are that
+// long. This gives a request the most picks that it can have.
+pub fn Request.with_longest_weft(self) -> Request {
+  Request { ..self, length: longest, epi: densest }
+}
 
 fn Request.stripes(self) -> List<Band> {
   List.filled_by(@counts.size, at => Band { yarn: yarns[at % @yarn_count], threads: @counts[at] })
@@ -100,7 +112,7 @@ pub fn Request.check(self, printed: Printout, stock: Stock = Map()) {
   @check_remarks(printed)
   @check_pairs(printed)
 
-  expect printed.picks == @picks() and printed.move is none
+  expect printed.picks == @picks() and printed.move is none and printed.ruled_out == []
   if @picks() is some(picks) {
     check_mirrored(printed.weft, printed.sett, picks)
     check_weft_has_every_stripe(printed, picks)
@@ -213,11 +225,9 @@ pub fn Request.moved_picks(self, asked: Printout) -> Int? {
 }
 
 // Returns what --end-well should say of the length that the weft would move to with no stock.
-pub fn Request.ruled_out_lines(self, asked: Printout) -> Text {
-  wanted = nearest_to(asked, asked.better_picks) else return ""
-  @new_shortages(wanted, asked)
-    .map(((yarn, yards)) => "At {wanted} picks, {short_by(yarn, yards)}\n")
-    .join("")
+pub fn Request.ruled_out_lines(self, asked: Printout) -> List<Text> {
+  wanted = nearest_to(asked, asked.better_picks) else return []
+  @new_shortages(wanted, asked).map(((yarn, yards)) => "At {wanted} picks, {short_by(yarn, yards)}")
 }
 
 fn nearest_to(asked: Printout, lengths: [Int]) -> Int? {
@@ -240,7 +250,7 @@ fn Request.new_shortages(self, picks: Int, asked: Printout) -> List<(Text, Int)>
 }
 
 // The weft has to have these picks and end well, and the yards have to be those of that weft.
-pub fn Request.check_moved(self, printed: Printout, picks: Int, stock: Stock, reasons: Str) {
+pub fn Request.check_moved(self, printed: Printout, picks: Int, stock: Stock) {
   expect printed.picks == picks and printed.picks_wanted is none
   check_mirrored(printed.weft, printed.sett, picks)
   check_weft_has_every_stripe(printed, picks)
@@ -251,8 +261,7 @@ pub fn Request.check_moved(self, printed: Printout, picks: Int, stock: Stock, re
 
   inches = Tenths.from_ratio(picks, @epi, :half_up) else panic("a scarf isn't that long")
   asked = @picks() else panic("there's no length")
-  expect printed.move
-    == "from {asked} picks to end well. It's now {inches} inches.\n{reasons}".trim()
+  expect printed.move == "from {asked} picks to end well. It's now {inches} inches."
 }
 
 fn Request.ends_well(self, printed: Printout, picks: Int) -> Bool {
