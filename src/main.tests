@@ -1,15 +1,28 @@
-// These tests run the real main on a simulated machine.
-import server/scenarios { CommandResult, read_file, read_file_bytes, run_command, write_file }
-import ./loom
-import ./printout { Printout }
+// Runs the real main on a simulated machine. The tests here are of a whole plan, and those in
+// command/ take one subject each, with the setts and helpers that are declared here.
+import server/scenarios { CommandResult, read_file_bytes, run_command }
+import ./printout
 import ./requests { Request, Surpluses, short_by, stock_arguments, stock_near }
 import ./samples { SmallCounts }
 
-fn with_tool(scene: fn()) { scenarios.run(main, autostart: false, scene) }
+pub const stewart_sett = "R72 B8 K12 Y2 K4 W4 K4 G16 R8 K4 R4 W2"
 
-fn refusal(message: Str) -> CommandResult {
+// The sett fits this scarf as it is.
+pub const unreduced_scarf = "K4 R24 K24 Y4 --threads 140 --center first"
+
+// It has to be reduced for this one, to K/2 R11 K11 Y/2.
+pub const reduced_scarf = "K4 R24 K24 Y4 --threads 60 --center first"
+
+pub const changed_for_stock =
+  "The best-looking layout needs more yarn than you have, so here is one that doesn't.\n"
+
+pub fn with_tool(scene: fn()) { scenarios.run(main, autostart: false, scene) }
+
+pub fn refusal(message: Str) -> CommandResult {
   CommandResult { exit_code: 2, stderr: "tartan: {message}\n" }
 }
+
+pub fn before_weft(ran: CommandResult) -> Str { ran.stdout.cut_text("\nWeft: ").0 }
 
 test "a sett may be one argument or several" with scenarios {
   with_tool(() => {
@@ -258,8 +271,6 @@ test "a tartan isn't flattened to put its edges in a stripe that's no longer bro
   })
 }
 
-const stewart_sett = "R72 B8 K12 Y2 K4 W4 K4 G16 R8 K4 R4 W2"
-
 test "a good edge isn't worth over five points of the proportions" with scenarios {
   with_tool(() => {
     stewart = run_command("{stewart_sett} --threads 104").stdout
@@ -297,9 +308,6 @@ test "the distortion's floats decide a tie, and the last digit" with scenarios {
   })
 }
 
-const changed_for_stock =
-  "The best-looking layout needs more yarn than you have, so here is one that doesn't.\n"
-
 test "the five points are measured from the truest layout that the stock covers" with scenarios {
   with_tool(() => {
     ran = run_command("{stewart_sett} --threads 104 --length 10 --epi 12 --stock R=56")
@@ -323,122 +331,11 @@ test "a scarf that's too narrow is refused" with scenarios {
   })
 }
 
-test "the picture is the winding list, woven across itself" with scenarios {
-  with_tool(() => {
-    arguments = "K1 W2 -t 5 -o a.ppm --zoom 1 --color k=black --color 'W=#ff8001'"
-    expect run_command(arguments).exit_code == 0
-
-    var expected = copy "P6\n5 5\n255\n".bytes
-    for yarn in ["WWWWW", "WWWWW", "KKKWK", "WWKWW", "WWWWW"].join("").bytes {
-      expected.extend(if yarn == 'K' { [0, 0, 0] } else { [255, 128, 1] })
-    }
-
-    expect read_file_bytes("a.ppm") == expected
-  })
-}
-
-test "a picture needs a color for each yarn, and a place to go" with scenarios {
-  with_tool(() => {
-    expect run_command("K4 Q6 -t 30").exit_code == 0
-    expect run_command("K4 Q6 -t 30 -o a.ppm")
-      == refusal("there's no standard color for Q, so give it one, as in --color Q=teal")
-    expect read_file_bytes("a.ppm") is none
-    expect run_command("K4 R6 -t 30 --color G=teal")
-      == refusal("--color names G, which isn't in the sett")
-    expect run_command("K4 R6 -t 30 --color R=red --color r=pink")
-      == refusal("--color names R twice")
-    expect run_command("K4 R6 -t 30 --color R=reddish").exit_code == 2
-
-    unsaved = run_command("K4 R6 -t 30 -o missing/a.ppm")
-    expect unsaved.exit_code == 3 and unsaved.stdout == ""
-  })
-}
-
-test "a picture that can't be saved is named, and no plan is printed" with scenarios {
-  with_tool(() => {
-    expect run_command("K4 R24 K24 Y4 --threads 60 --out missing/scarf.ppm") == CommandResult {
-      exit_code: 3,
-      stderr: "tartan: \"missing/scarf.ppm\": no such file or folder\n",
-    }
-
-    expect read_file_bytes("missing/scarf.ppm") is none
-  })
-}
-
-const not_ppm = "the picture is a PPM, so its name must end in .ppm"
-
-test "a picture isn't saved under another format's name" with scenarios {
-  with_tool(() => {
-    name = each("scarf.png", "scarf.svg")
-    expect run_command("K4 R24 K24 Y4 --threads 100 --out {name}") == refusal(not_ppm)
-    expect read_file_bytes("./{name}") is none
-  })
-}
-
-test "a picture's name may end in capitals" with scenarios {
-  with_tool(() => {
-    ran = run_command("--threads 60 K4 R24 K24 Y4 --center first --out Scarf.PPM")
-    expect ran.exit_code == 0 and ran == run_command(narrow_scarf)
-    expect read_file_bytes("Scarf.PPM") is some(picture) and picture.starts_with("P6\n240 240\n")
-  })
-}
-
-test "a file is replaced by a picture just if its name ends in .ppm" with scenarios {
-  (good, bad) = ([".ppm", ".PPM", ".pPm"], ["", "ppm", ".pp", ".ppmx", ".ppm.", ".ppm ", ".PNG"])
-  ending = each(good[..] + bad)
-  name = each("a", "a.png", "a.ppm.old", ".a") + ending
-  with_tool(() => {
-    write_file("./{name}", "as it was")
-    ran = run_command("K4 R6 -t 30 {each("--out ", "--out=", "-o")}'{name}'")
-    if good.has(ending) {
-      expect ran.exit_code == 0
-      expect read_file_bytes("./{name}") is some(picture) and picture.starts_with("P6\n")
-    } else {
-      expect ran == refusal(not_ppm) and read_file("./{name}") == "as it was"
-    }
-  })
-}
-
-test "a huge picture is refused, with the largest zoom that would do" with scenarios {
-  with_tool(() => {
-    too_large = refusal(
-      "the picture would have over 200000000 pixels, and --zoom 3 is the largest that would do"
-    )
-    expect run_command("K4 R24 K24 Y4 --threads 3536 --out big.ppm") == too_large
-    expect read_file_bytes("big.ppm") is none
-
-    // The length counts too, and the refusal comes before any word of a shortage.
-    write_file("big.ppm", "as it was")
-    expect run_command("K4 R6 -t 200 --length 100 --epi 1000 --stock K=1 -o big.ppm") == too_large
-    expect read_file("big.ppm") == "as it was"
-  })
-}
-
-test "a cloth that's too large at any zoom can still be planned" with scenarios {
-  with_tool(() => {
-    expect run_command("K400 R600 -t 14143 -o big.ppm --zoom {each(1, 32)}") == refusal(
-      "the cloth is too large to draw at any zoom, since it has over 200000000 crossings"
-    )
-    expect read_file_bytes("big.ppm") is none
-    expect run_command("K400 R600 -t 14143 --zoom 32").exit_code == 0
-  })
-}
-
 test "a width in inches is the same as its threads" with scenarios {
   with_tool(() => {
     in_threads = run_command("K4 R24 K24 Y4 -t 103")
     expect in_threads.exit_code == 0
     expect run_command("K4 R24 K24 Y4 --width 8.25 --epi 12.5") == in_threads
-  })
-}
-
-test "a length adds the weft, and the picture is then the whole scarf" with scenarios {
-  with_tool(() => {
-    printed = run_command("K4 R6 Y2 -t 26 --length 5 --epi 10 -o a.ppm --zoom 2").stdout
-    expect printed.contains(
-      "Weft: 50 picks, from top to bottom\nR5 K4 R6 Y2 R6 K4 R6 Y2 R6 K4 R5\n"
-    )
-    expect read_file_bytes("a.ppm") is some(picture) and picture.starts_with("P6\n52 100\n255\n")
   })
 }
 
@@ -456,11 +353,9 @@ test "a weft that's too short for every stripe is pointed out" with scenarios {
   })
 }
 
-const small_scarf = "K4 R24 K24 Y4 --threads 140 --center first"
-
 test "a weft that ends poorly is pointed out, with the nearest that end well" with scenarios {
   with_tool(() => {
-    ran = run_command("{small_scarf} --length 10.4 --epi 20")
+    ran = run_command("{unreduced_scarf} --length 10.4 --epi 20")
     expect ran.exit_code == 0
     expect ran.stdout.contains("""
       Weft: 208 picks, from top to bottom
@@ -470,21 +365,21 @@ test "a weft that ends poorly is pointed out, with the nearest that end well" wi
 
       """)
 
-    again = run_command("{small_scarf} --length {each(204, 228)} --epi 1")
+    again = run_command("{unreduced_scarf} --length {each(204, 228)} --epi 1")
     expect again.exit_code == 0 and not again.stdout.contains("poorly")
   })
 }
 
 test "one poor end is enough for the remark" with scenarios {
   with_tool(() => {
-    expect run_command("{small_scarf} --length {each(205, 227)} --epi 1").stdout
+    expect run_command("{unreduced_scarf} --length {each(205, 227)} --epi 1").stdout
       .contains("\nThe weft ends poorly. It would end well at 204 or 228 picks.\n")
   })
 }
 
 test "a better weft has every stripe, and at most 100,000 picks" with scenarios {
   with_tool(() => {
-    expect run_command("{small_scarf} --length 5.6 --epi 20").stdout.contains(
+    expect run_command("{unreduced_scarf} --length 5.6 --epi 20").stdout.contains(
       "\nK2 Y4 K24 R24 K4 R24 K24 Y4 K2\nThe weft ends poorly. It would end well at 124 picks.\n\n"
     )
 
@@ -504,10 +399,10 @@ test "a sett with no broad stripe left has no better weft" with scenarios {
 
 test "a weft that's too short gets that remark alone" with scenarios {
   with_tool(() => {
-    short = run_command("{small_scarf} --length 107 --epi 1").stdout
+    short = run_command("{unreduced_scarf} --length 107 --epi 1").stdout
     expect short.contains("That takes 108 picks.") and not short.contains("poorly")
 
-    whole = run_command("{small_scarf} --length 108 --epi 1").stdout
+    whole = run_command("{unreduced_scarf} --length 108 --epi 1").stdout
     expect whole.contains("poorly") and not whole.contains("too short")
   })
 }
@@ -876,13 +771,9 @@ test "--end-well gives the weft and the yards of the new length" with scenarios 
   })
 }
 
-fn before_weft(ran: CommandResult) -> Str { ran.stdout.cut_text("\nWeft: ").0 }
-
-const narrow_scarf = "K4 R24 K24 Y4 --threads 60 --center first"
-
 test "a tie goes to the longer weft, and half a tenth of an inch goes up" with scenarios {
   with_tool(() => {
-    expect run_command("{narrow_scarf} --length 12.5 --epi 8 --end-well").stdout.contains("""
+    expect run_command("{reduced_scarf} --length 12.5 --epi 8 --end-well").stdout.contains("""
       Weft: 106 picks, from top to bottom
       R4 K2 R11 K11 Y2 K11 R11 K2 R11 K11 Y2 K11 R11 K2 R4
       The weft was moved from 100 picks to end well. It's now 13.3 inches.
@@ -894,7 +785,7 @@ test "a tie goes to the longer weft, and half a tenth of an inch goes up" with s
 
 test "a weft may be shortened, and whole inches keep their decimal" with scenarios {
   with_tool(() => {
-    expect run_command("{narrow_scarf} --length 7.1 --epi 24 --end-well").stdout.contains("""
+    expect run_command("{reduced_scarf} --length 7.1 --epi 24 --end-well").stdout.contains("""
       Weft: 168 picks, from top to bottom
       K11 Y2 K11 R11 K2 R11 K11 Y2 K11 R11 K2 R11 K11 Y2 K11 R11 K2 R11 K11 Y2
       K11
@@ -908,7 +799,7 @@ test "a weft may be shortened, and whole inches keep their decimal" with scenari
 test "in pairs, a weft that was moved has no odd first stripe" with scenarios {
   with_tool(() => {
     length = each("7", "6.95")  // Both come to 140 picks.
-    expect run_command("{narrow_scarf} --pairs --length {length} --epi 20 --end-well").stdout
+    expect run_command("{reduced_scarf} --pairs --length {length} --epi 20 --end-well").stdout
       .contains("""
         Weft: 142 picks, from top to bottom
         K4 Y2 K10 R10 K2 R10 K10 Y2 K10 R10 K2 R10 K10 Y2 K10 R10 K2 R10 K10 Y2
@@ -923,8 +814,8 @@ test "in pairs, a weft that was moved has no odd first stripe" with scenarios {
 test "a weft that ends well, is too short or has nowhere to go keeps its remarks" with scenarios {
   with_tool(() => {
     (arguments, ending) = each(
-      ("{narrow_scarf} --pairs --length 5 --epi 20", "K2 R5\nThe first stripe is odd"),
-      ("{narrow_scarf} --length 2 --epi 20", "both sides.\nThat takes 50 picks.\n\n"),
+      ("{reduced_scarf} --pairs --length 5 --epi 20", "K2 R5\nThe first stripe is odd"),
+      ("{reduced_scarf} --length 2 --epi 20", "both sides.\nThat takes 50 picks.\n\n"),
       ("K4 R4 --threads 6 --center first --length 2 --epi 10", "R1\nThe weft ends poorly.\n\n"),
     )
     ran = run_command("{arguments} --end-well")
@@ -936,7 +827,7 @@ test "a weft that ends well, is too short or has nowhere to go keeps its remarks
 test "a move doesn't outrun the stock that the layout was changed for" with scenarios {
   with_tool(() => {
     // This ends well at 140 or 148 picks, and the longer takes 37 yards.
-    scarf = "{narrow_scarf} --length 18 --epi 8 --end-well"
+    scarf = "{reduced_scarf} --length 18 --epi 8 --end-well"
     (yards, picks) = each((36, 140), (37, 148))
     ran = run_command("{scarf} --stock R={yards}")
     printed = printout.read(ran.stdout)
@@ -947,7 +838,7 @@ test "a move doesn't outrun the stock that the layout was changed for" with scen
 
 test "a weft stays if its only move would make the yarn run short" with scenarios {
   with_tool(() => {
-    scarf = "{narrow_scarf} --length 26 --epi 2 --stock K=74"
+    scarf = "{reduced_scarf} --length 26 --epi 2 --stock K=74"
     ran = run_command("{scarf} --end-well")
     remark = "It would end well at 58 picks.\n"
     reason = "At 58 picks, K would be short by 9 yards."
@@ -1059,17 +950,6 @@ test "a move doesn't make a second yarn short" with scenarios {
       Y        6     30     26      ?
 
       """)
-  })
-}
-
-test "the picture's limit applies to the new length" with scenarios {
-  with_tool(() => {
-    // At this zoom, 3239 picks are the most that fit, and the weft moves to 3244.
-    ran = run_command("{small_scarf} --length 3239 --epi 1 --end-well -o big.ppm --zoom 21")
-    expect ran == refusal(
-      "the picture would have over 200000000 pixels, and --zoom 20 is the largest that would do"
-    )
-    expect read_file_bytes("big.ppm") is none
   })
 }
 
@@ -1254,59 +1134,4 @@ test "--end-well does so when one yarn is short already" (drawn: Request, short:
   request = drawn.with_longest_weft()
   surpluses: Surpluses = List.filled_by(5, at => if at == short { -3 } else { 0 })
   with_tool(() => check_end_well(request, surpluses))
-}
-
-type SmallZoom = Int where 1 <= it <= 3
-
-// Runs the command with a picture, checks it against the plan that's printed, and returns that.
-fn drawn_plan(arguments: Str, zoom: SmallZoom) -> Printout {
-  plain = run_command(arguments)
-  printed = printout.read(plain.stdout)
-  expect run_command("{arguments} -o a.ppm --zoom {zoom} {loom.dye_arguments(printed)}") == plain
-  loom.check_picture(read_file_bytes("a.ppm") else panic("there's no picture"), printed, zoom)
-  printed
-}
-
-test "the picture is the cloth that the printed plan weaves" (
-  request: Request,
-  surpluses: Surpluses,
-  zoom: SmallZoom,
-) with scenarios {
-  with_tool(() => {
-    stock = stock_near(printout.read(run_command(request.arguments()).stdout), surpluses)
-    _ = drawn_plan("{request.arguments()} {stock_arguments(stock)}", zoom)
-  })
-}
-
-test "the picture follows a sett that's reduced and centered on its last pivot" with scenarios {
-  with_tool(() => {
-    printed = drawn_plan("K4 R48 DB30 Y2 -t 61 --center last --length 9 --epi 10", each(1, 2))
-    expect printed.changes[0].yarn == "Y" and printed.changes.any(row => row.now < row.was)
-    expect printed.picks == 90
-  })
-}
-
-test "the picture follows a layout that was changed to suit the stock" with scenarios {
-  with_tool(() => {
-    scarf = "K8 R8 -t 40 --length 6 --epi 10"
-    best = drawn_plan(scarf, 1)
-    thrifty = drawn_plan("{scarf} --stock K=20", each(1, 2))
-    expect thrifty.says_stock_is_enough and thrifty.warp() != best.warp()
-
-    short = drawn_plan("{scarf} --stock K=1", 1)
-    expect short.is_short() and short.warp() == best.warp()
-  })
-}
-
-test "the picture follows a weft that was moved" with scenarios {
-  with_tool(() => {
-    expect drawn_plan("{narrow_scarf} --length 12.5 --epi 8 --end-well", each(1, 2)).picks == 106
-  })
-}
-
-test "a picture is saved whole or not at all" with scenarios {
-  with_tool(() => {
-    expect run_command("K4 R6 -t 20 -o a.ppm").exit_code == 0
-    scenarios.check_all_or_nothing("K4 R6 -t 30 -o a.ppm")
-  })
 }
