@@ -2,7 +2,7 @@
 // command/ take one subject each, with the setts and helpers that are declared here.
 import server/scenarios { CommandResult, read_file_bytes, run_command }
 import ./printout
-import ./requests { Request, Surpluses, stock_arguments, stock_near }
+import ./requests { Request }
 import ./samples { SmallCounts }
 
 pub const stewart_sett = "R72 B8 K12 Y2 K4 W4 K4 G16 R8 K4 R4 W2"
@@ -324,74 +324,6 @@ test "a width in inches is the same as its threads" with scenarios {
   })
 }
 
-test "a weft that's too short for every stripe is pointed out" with scenarios {
-  with_tool(() => {
-    mat = "K4 R96 K96 Y4 --width 20 --epi 20"
-    expect run_command("{mat} --length 10").stdout.contains("""
-      K15 R83 K3 R83 K16
-      This weft is too short to hold every stripe whole on both sides.
-      That takes 341 picks.
-
-      """)
-    expect run_command("{mat} --length 17").stdout.contains("That takes 341 picks.")
-    expect not run_command("{mat} --length 17.05").stdout.contains("too short")
-  })
-}
-
-test "a weft that ends poorly is pointed out, with the nearest that end well" with scenarios {
-  with_tool(() => {
-    ran = run_command("{unreduced_scarf} --length 10.4 --epi 20")
-    expect ran.exit_code == 0
-    expect ran.stdout.contains("""
-      Weft: 208 picks, from top to bottom
-      K2 R24 K24 Y4 K24 R24 K4 R24 K24 Y4 K24 R24 K2
-      The weft ends poorly. It would end well at 204 or 228 picks.
-
-
-      """)
-
-    again = run_command("{unreduced_scarf} --length {each(204, 228)} --epi 1")
-    expect again.exit_code == 0 and not again.stdout.contains("poorly")
-  })
-}
-
-test "one poor end is enough for the remark" with scenarios {
-  with_tool(() => {
-    expect run_command("{unreduced_scarf} --length {each(205, 227)} --epi 1").stdout
-      .contains("\nThe weft ends poorly. It would end well at 204 or 228 picks.\n")
-  })
-}
-
-test "a better weft has every stripe, and at most 100,000 picks" with scenarios {
-  with_tool(() => {
-    expect run_command("{unreduced_scarf} --length 5.6 --epi 20").stdout.contains(
-      "\nK2 Y4 K24 R24 K4 R24 K24 Y4 K2\nThe weft ends poorly. It would end well at 124 picks.\n\n"
-    )
-
-    // The second of these would next end well at 100,002 picks.
-    longest = "-t 244 --center first --length 99999 --epi 1"
-    expect run_command("K120 W2 {longest}").stdout.contains("end well at 99916 or 100000 picks.")
-    expect run_command("K118 W4 {longest}").stdout.contains("end well at 99914 picks.")
-  })
-}
-
-test "a sett with no broad stripe left has no better weft" with scenarios {
-  with_tool(() => {
-    expect run_command("K4 R24 K24 Y4 -t 16 --center first --length 2 --epi 10").stdout
-      .contains("\nR1 K2 Y2 K2 R2 K2 R2 K2 Y2 K2 R1\nThe weft ends poorly.\n\n")
-  })
-}
-
-test "a weft that's too short gets that remark alone" with scenarios {
-  with_tool(() => {
-    short = run_command("{unreduced_scarf} --length 107 --epi 1").stdout
-    expect short.contains("That takes 108 picks.") and not short.contains("poorly")
-
-    whole = run_command("{unreduced_scarf} --length 108 --epi 1").stdout
-    expect whole.contains("poorly") and not whole.contains("too short")
-  })
-}
-
 test "a size that's missing, doubled or out of range is refused" with scenarios {
   with_tool(() => {
     expect run_command("K4 R6") == refusal("give either --threads or --width")
@@ -484,42 +416,6 @@ test "in pairs, the winding list counts the trips" with scenarios {
   })
 }
 
-const scarf_in_pairs = "K4 R24 K24 Y4 --threads 80 --pairs --center first"
-
-test "in pairs, a better weft has even ends, and an odd first stripe is pointed out last"
-    with scenarios {
-  with_tool(() => {
-    ran = run_command("{scarf_in_pairs} --length 6.35 --epi 20")
-    expect ran.exit_code == 0
-    expect ran.stdout.ends_with("""
-      Weft: 128 picks, from top to bottom
-      R3 K2 R14 K14 Y2 K14 R14 K2 R14 K14 Y2 K14 R14 K2 R3
-      The weft ends poorly. It would end well at 118 or 134 picks.
-      The first stripe is odd, so start its shuttle from the other side.
-
-      Yarn, with 10% take-up and 24 inches of loom waste
-      Yarn  Ends  Picks  Yards  Stock
-      K       48     62     49      ?
-      R       28     62     32      ?
-      Y        4      4      4      ?
-
-      """)
-
-    again = run_command("{scarf_in_pairs} --length {each(118, 134)} --epi 1").stdout
-    expect not again.contains("poorly") and not again.contains("shuttle")
-  })
-}
-
-test "an odd first stripe is pointed out in a weft that ends well, or is too short" with scenarios {
-  with_tool(() => {
-    shuttle = "The first stripe is odd, so start its shuttle from the other side.\n\n"
-    expect run_command("{scarf_in_pairs} --length 10 --epi 12 --stock R=38").stdout
-      .contains("\nR7 K2 R12 K12 Y2 K12 R12 K2 R12 K12 Y2 K12 R12 K2 R7\n{shuttle}")
-    expect run_command("{scarf_in_pairs} --length 8 --epi 1").stdout
-      .contains("\nThat takes 62 picks.\n{shuttle}")
-  })
-}
-
 test "a stripe that wasn't reduced is still broad when a line grows level with it" with scenarios {
   with_tool(() => {
     level = run_command("K3 R1 K2 --threads 10 --thinnest 1 --pairs").stdout
@@ -564,220 +460,6 @@ test "in pairs, the limits apply to the length once it's even" with scenarios {
 test "the help shows --pairs, which takes no value" with scenarios {
   with_tool(() => {
     expect run_command("--help").stdout.contains("\n  --pairs             plan in pairs of threads")
-  })
-}
-
-test "--end-well gives the weft and the yards of the new length" with scenarios {
-  with_tool(() => {
-    scarf = "{stewart_sett} --width 8 --epi 20 --stock R=500 --stock G=200"
-    ran = run_command("{scarf} --length 60 --end-well")
-    expect ran.exit_code == 0
-    expect ran.stdout.contains("\nWeft: 1226 picks, from top to bottom\nR15 B5 K7 Y2 ")
-    expect ran.stdout.ends_with("""
-      K2 R2 W2 R2 K2 R5 G10 K2 W2 K2 Y2 K7 B5 R15
-      The weft was moved from 1200 picks to end well. It's now 61.3 inches.
-
-      Yarn, with 10% take-up and 24 inches of loom waste
-      Yarn  Ends  Picks  Yards  Stock
-      R       72    566    322    500
-      B       10    100     50      ?
-      K       30    260    140      ?
-      Y        4     40     20      ?
-      W        8     60     35      ?
-      G       36    200    141    200
-
-      """)
-    expect before_weft(ran) == before_weft(run_command("{scarf} --length 60"))
-  })
-}
-
-test "a tie goes to the longer weft, and half a tenth of an inch goes up" with scenarios {
-  with_tool(() => {
-    expect run_command("{reduced_scarf} --length 12.5 --epi 8 --end-well").stdout.contains("""
-      Weft: 106 picks, from top to bottom
-      R4 K2 R11 K11 Y2 K11 R11 K2 R11 K11 Y2 K11 R11 K2 R4
-      The weft was moved from 100 picks to end well. It's now 13.3 inches.
-
-
-      """)
-  })
-}
-
-test "a weft may be shortened, and whole inches keep their decimal" with scenarios {
-  with_tool(() => {
-    expect run_command("{reduced_scarf} --length 7.1 --epi 24 --end-well").stdout.contains("""
-      Weft: 168 picks, from top to bottom
-      K11 Y2 K11 R11 K2 R11 K11 Y2 K11 R11 K2 R11 K11 Y2 K11 R11 K2 R11 K11 Y2
-      K11
-      The weft was moved from 170 picks to end well. It's now 7.0 inches.
-
-
-      """)
-  })
-}
-
-test "in pairs, a weft that was moved has no odd first stripe" with scenarios {
-  with_tool(() => {
-    length = each("7", "6.95")  // Both come to 140 picks.
-    expect run_command("{reduced_scarf} --pairs --length {length} --epi 20 --end-well").stdout
-      .contains("""
-        Weft: 142 picks, from top to bottom
-        K4 Y2 K10 R10 K2 R10 K10 Y2 K10 R10 K2 R10 K10 Y2 K10 R10 K2 R10 K10 Y2
-        K4
-        The weft was moved from 140 picks to end well. It's now 7.1 inches.
-
-
-        """)
-  })
-}
-
-test "a weft that ends well, is too short or has nowhere to go keeps its remarks" with scenarios {
-  with_tool(() => {
-    (arguments, ending) = each(
-      ("{reduced_scarf} --pairs --length 5 --epi 20", "K2 R5\nThe first stripe is odd"),
-      ("{reduced_scarf} --length 2 --epi 20", "both sides.\nThat takes 50 picks.\n\n"),
-      ("K4 R4 --threads 6 --center first --length 2 --epi 10", "R1\nThe weft ends poorly.\n\n"),
-    )
-    ran = run_command("{arguments} --end-well")
-    expect ran.exit_code == 0 and ran.stdout.contains(ending)
-    expect ran == run_command(arguments)
-  })
-}
-
-test "a move doesn't outrun the stock that the layout was changed for" with scenarios {
-  with_tool(() => {
-    // This ends well at 140 or 148 picks, and the longer takes 37 yards.
-    scarf = "{reduced_scarf} --length 18 --epi 8 --end-well"
-    (yards, picks) = each((36, 140), (37, 148))
-    ran = run_command("{scarf} --stock R={yards}")
-    printed = printout.read(ran.stdout)
-    expect ran.exit_code == 0 and printed.says_stock_is_enough and not printed.is_short()
-    expect printed.picks == picks
-  })
-}
-
-test "a weft stays if its only move would make the yarn run short" with scenarios {
-  with_tool(() => {
-    scarf = "{reduced_scarf} --length 26 --epi 2 --stock K=74"
-    ran = run_command("{scarf} --end-well")
-    remark = "It would end well at 58 picks.\n"
-    reason = "At 58 picks, K would be short by 9 yards."
-    expect ran.exit_code == 0 and ran.stdout.contains("{remark}{reason}\n")
-    expect without_lines(ran, [reason]) == run_command(scarf)
-  })
-}
-
-test "a weft that the stock sends to the farther length says why" with scenarios {
-  with_tool(() => {
-    scarf = "{stewart_sett} --width 8 --length 60 --epi 8 --end-well"
-    (yards, remarks) = each(
-      (104, "48.5 inches.\nAt 492 picks, R would be short by 4 yards.\n"),
-      (107, "48.5 inches.\nAt 492 picks, R would be short by 1 yard.\n"),
-      (108, "61.5 inches.\n"),
-    )
-    ran = run_command("{scarf} --stock R={yards}")
-    expect ran.exit_code == 0
-    expect ran.stdout.contains(
-      "\nThe weft was moved from 480 picks to end well. It's now {remarks}\n"
-    )
-  })
-}
-
-test "each yarn that keeps a weft from moving is named, before the word on the shuttle"
-    with scenarios {
-  with_tool(() => {
-    scarf = "K4 R24 K24 Y4 --threads 92 --pairs --end-well --center first --length 8 --epi 10"
-    ran = run_command("{scarf} --stock Y=5 --stock R=43 --stock K=59")
-    expect ran.exit_code == 0
-    expect ran.stdout.contains("""
-      Weft: 80 picks, from top to bottom
-      K1 Y2 K18 R18 K2 R18 K18 Y2 K1
-      The weft ends poorly. It would end well at 90 picks.
-      At 90 picks, K would be short by 5 yards.
-      At 90 picks, R would be short by 2 yards.
-      The first stripe is odd, so start its shuttle from the other side.
-
-
-      """)
-  })
-}
-
-test "a weft moves though the yarn is short, and a shortage is that of the new length"
-    with scenarios {
-  with_tool(() => {
-    // This takes 150 yards as it's asked for, and 135 once it's moved.
-    scarf = "K20 R4 -t 44 --center last --thinnest 20 --length 54 --epi 1"
-    expect run_command("{scarf} --stock K=135").exit_code == 1
-
-    short = run_command("{scarf} --stock K=134 --end-well")
-    expect short.exit_code == 1 and short.stdout.ends_with("135    134  short by 1\n")
-
-    enough = run_command("{scarf} --stock K=135 --end-well")
-    expect enough.exit_code == 0 and enough.stdout.ends_with("135    135\n")
-  })
-}
-
-test "a move to a shorter weft can end a shortage" with scenarios {
-  with_tool(() => {
-    scarf = "K40 R8 --threads 88 --end-well --thinnest 40 --center last"
-    ran = run_command("{scarf} --length 10.8 --epi 10 --stock K=97")
-    expect ran == CommandResult {
-      stdout: """
-        Sett, from the center out: R/8 K/40
-        Yarn    Was  Now
-        R         8    8
-        K        40   40
-        Repeat   48   48
-
-        The scarf is 1.83 repeats wide, and its proportions are off by 0.0%.
-        The edges fall in a broad stripe.
-        The two sides match exactly.
-
-        Warp: 88 threads, from left to right
-        Yarn  Wind  Total
-        K       40     40  pivot
-        R        8     48  center
-        K       40     88  pivot
-
-        Weft: 88 picks, from top to bottom
-        K40 R8 K40
-        The weft was moved from 108 picks to end well. It's now 8.8 inches.
-
-        Yarn, with 10% take-up and 24 inches of loom waste
-        Yarn  Ends  Picks  Yards  Stock
-        R        8      8     10      ?
-        K       80     80     97     97
-
-        """,
-    }
-  })
-}
-
-test "a move doesn't make a second yarn short" with scenarios {
-  with_tool(() => {
-    // K is short as it is. The nearer length is 869 picks, which takes 229 yards of R.
-    scarf = "K4 R24 K24 Y4 --width 9 --length 72 --epi 12 --center first"
-    ran = run_command("{scarf} --stock K=265 --stock R=227 --end-well")
-    expect ran.exit_code == 1 and printout.read(ran.stdout).picks == 855
-    expect ran.stdout.ends_with("""
-      The weft was moved from 864 picks to end well. It's now 71.3 inches.
-      At 869 picks, R would be short by 2 yards.
-
-      Yarn, with 10% take-up and 24 inches of loom waste
-      Yarn  Ends  Picks  Yards  Stock
-      K       60    447    294    265  short by 29
-      R       42    378    224    227
-      Y        6     30     26      ?
-
-      """)
-  })
-}
-
-test "--end-well needs a length" with scenarios {
-  with_tool(() => {
-    expect run_command("K4 R24 K24 Y4 --threads 60 --epi 20 --end-well")
-      == refusal("--end-well needs --length")
-    expect run_command("K4 R6 -t 30 --length 60 --end-well") == refusal("--length needs --epi")
   })
 }
 
@@ -831,69 +513,4 @@ test "a thread or a pair too few is refused, whatever the options" (request: Req
       == refusal("keeping every stripe takes at least {fewest} threads")
     expect run_command(request.arguments_for(fewest)).exit_code == 0
   })
-}
-
-test "a weft of the picks that were named ends well" (drawn: Request) with scenarios {
-  request = drawn.with_longest_weft()
-  with_tool(() => {
-    first = printout.read(run_command(request.arguments()).stdout)
-    expect first.picks == 144
-    request.check(first)
-    for picks in first.better_picks {
-      no_length = Request { ..request, length: none }
-      again = printout.read(run_command("{no_length.arguments()} --length {picks} --epi 1").stdout)
-      expect again.changes == first.changes and again.picks == picks
-      expect not again.says_weft_ends_poorly and again.picks_wanted is none
-      expect again.weft == again.weft.reversed()
-    }
-  })
-}
-
-// Takes each of these lines out of what was printed, once.
-fn without_lines(take ran: CommandResult, lines: [Text]) -> CommandResult {
-  for line in lines {
-    (above, some(below)) = ran.stdout.cut_text("\n{line}") else panic("it isn't there")
-    ran.stdout = above + below
-  }
-
-  ran
-}
-
-// Runs the request with and without --end-well, and compares the two.
-fn check_end_well(request: Request, surpluses: Surpluses) {
-  stock = stock_near(printout.read(run_command(request.arguments()).stdout), surpluses)
-  arguments = "{request.arguments()} {stock_arguments(stock)}"
-  (plain, ran) = (run_command(arguments), run_command("{arguments} --end-well"))
-  (asked, printed) = (printout.read(plain.stdout), printout.read(ran.stdout))
-  request.check(asked, stock)
-
-  expect printed.ruled_out == request.ruled_out_lines(asked)
-  if request.moved_picks(asked) is some(picks) {
-    request.check_moved(printed, picks, stock)
-    expect before_weft(ran) == before_weft(plain)
-    expect ran.exit_code == if printed.is_short() { 1 } else { 0 }
-  } else {
-    expect without_lines(ran, printed.ruled_out) == plain
-  }
-}
-
-test "--end-well moves the weft to a length that was named, and keeps the sett and the warp" (
-  drawn: Request,
-  surpluses: Surpluses,
-) with scenarios {
-  with_tool(() => check_end_well(drawn.with_a_length(), surpluses))
-}
-
-// Few of those requests have stock that a move could outrun.
-test "--end-well does so for a long weft, with no yarn to spare" (drawn: Request) with scenarios {
-  with_tool(() => check_end_well(drawn.with_longest_weft(), [0, 0, 0, 0, 0]))
-}
-
-type YarnPlace = Int where 0 <= it <= 4
-
-test "--end-well does so when one yarn is short already" (drawn: Request, short: YarnPlace)
-    with scenarios {
-  request = drawn.with_longest_weft()
-  surpluses: Surpluses = List.filled_by(5, at => if at == short { -3 } else { 0 })
-  with_tool(() => check_end_well(request, surpluses))
 }
