@@ -1,31 +1,28 @@
-import ./plan { Scarf, plan_at }
-import ./scale { full_size }
-import ./sett { parse }
+import ./plan { Scarf }
+import ./samples { plan_of }
 import ./yardage
 
 // Every stripe takes 108 picks. It ends well at 124 to 204, and again from 228.
-fn plan_of(picks: Threads) -> Plan {
-  plan_at(parse("K4 R24 K24 Y4"), full_size, Scarf { threads: 140, picks }) else panic("it fits")
-}
+fn woven_to(picks: Threads) -> Plan { plan_of("K4 R24 K24 Y4", Scarf { threads: 140, picks }) }
 
 const unchecked = Supply { density: 1, waste: 0, stock: Map() }
 
 // Just the black yarn that a weft of this many picks takes, with its warp.
 fn stock_for(picks: Threads) -> Supply {
-  black = yardage.needs(plan_of(picks), unchecked)[0]
+  black = yardage.needs(woven_to(picks), unchecked)[0]
   Supply { ..unchecked, stock: Map.of_pairs([(black.yarn, black.yards)]) }
 }
 
 fn moved_picks(picks: Threads, supply: Supply = unchecked) -> Int? {
-  var plan = plan_of(picks)
+  var plan = woven_to(picks)
   if move_weft(edit plan, supply).verdict is :moved(_) { plan.scarf.picks } else { none }
 }
 
 test "a weft is too short, ends well, or ends poorly between lengths that would end well" {
-  expect judge(plan_of(each(1, 107))) == :too_short(108)
-  expect judge(plan_of(each(108, 123))) == :poor(none, 124)
-  expect judge(plan_of(each(124, 204, 228))) == :good
-  expect judge(plan_of(each(205, 227))) == :poor(204, 228)
+  expect judge(woven_to(each(1, 107))) == :too_short(108)
+  expect judge(woven_to(each(108, 123))) == :poor(none, 124)
+  expect judge(woven_to(each(124, 204, 228))) == :good
+  expect judge(woven_to(each(205, 227))) == :poor(204, 228)
 }
 
 test "a weft moves to the nearer length, or to the longer on a tie" {

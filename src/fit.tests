@@ -98,13 +98,21 @@ fn top_scale(sett: Sett, scarf: Scarf) -> Scale {
   top
 }
 
+fn model_scale(top: Scale, step: Step) -> Scale { top - top * step / 600 }
+
+// Returns none if the sett doesn't fit with that pivot in the center.
+fn tried_layout(original: Sett, scarf: Scarf, is_on_last: Bool, step: Step) -> Plan? {
+  centered = if is_on_last { original.flipped() } else { original }
+  plan_at(centered, model_scale(top_scale(centered, scarf), step), scarf)
+}
+
 fn tried_layouts(original: Sett, scarf: Scarf, center: Center) -> List<Plan> {
   var layouts = List<Plan>()
   for (centered, barred) in [(original, Center.last), (original.flipped(), Center.first)] {
     if center == barred { continue }
     top = top_scale(centered, scarf)
     for step in 0..=200 {
-      if plan_at(centered, top - top * step / 600, scarf) is some(layout) { layouts.push(layout) }
+      if plan_at(centered, model_scale(top, step), scarf) is some(layout) { layouts.push(layout) }
     }
   }
 
@@ -200,9 +208,7 @@ test "a stock that's just enough for one of the layouts gets the best that it co
   unit = each(Unit.all)
   original = sett_of(counts)
   scarf = Scarf { threads: unit.at_least(threads), picks: unit.at_least(picks), unit }
-  centered = if is_on_last { original.flipped() } else { original }
-  top = top_scale(centered, scarf)
-  layout = plan_at(centered, top - top * step / 600, scarf) else return
+  layout = tried_layout(original, scarf, is_on_last, step) else return
 
   supply = just_enough_for(layout)
   covered = tried_layouts(original, scarf, :either).filter(other => supply.covers_plan(other))
@@ -224,9 +230,7 @@ test "a larger layout is passed over only for something that's gained" (
   unit = each(Unit.all)
   original = sett_of(counts)
   scarf = Scarf { threads: unit.at_least(threads), repeats, thinnest, unit }
-  centered = if is_on_last { original.flipped() } else { original }
-  top = top_scale(centered, scarf)
-  layout = plan_at(centered, top - top * each(0, step) / 600, scarf) else return
+  layout = tried_layout(original, scarf, is_on_last, each(0, step)) else return
   chosen = fit(original, scarf)
 
   expect is_within_five(model_distortion(chosen), model_distortion(layout))

@@ -1,14 +1,9 @@
-import ./plan { Scarf, plan_at }
-import ./scale { full_size }
-import ./sett { parse }
-
-fn planned(text: Str, scarf: Scarf) -> Plan {
-  plan_at(parse(text), full_size, scarf) else panic("the sett fits")
-}
+import ./plan { Scarf }
+import ./samples { plan_of }
 
 test "a scarf of 10 by 60 inches, worked by hand" {
   // An end is 66 + 24 = 90 inches, or 2.5 yards. A pick is 11 inches.
-  plan = planned("K/40 R/40", Scarf { threads: 200, picks: 1200 })
+  plan = plan_of("K/40 R/40", Scarf { threads: 200, picks: 1200 })
   stock: Map<Text, Yards> = Map.of_pairs([("K", 471)])
   found = needs(plan, Supply { density: 20, waste: 24, stock })
   expect found == [
@@ -24,13 +19,13 @@ test "exactly enough is enough" {
 }
 
 test "a yarn that's in several stripes is listed once" {
-  plan = planned("K/4 R6 K2 Y/2", Scarf { threads: 24, picks: 3 })
+  plan = plan_of("K/4 R6 K2 Y/2", Scarf { threads: 24, picks: 3 })
   found = needs(plan, Supply { density: 10, waste: 0, stock: Map() })
   expect found.map(need => "{need.yarn} {need.ends} {need.picks}") == ["K 8 3", "R 12 0", "Y 4 0"]
 }
 
 test "the largest scarf doesn't overflow" {
-  plan = planned("K/99998 R/1", Scarf { threads: 100_000, picks: 100_000 })
+  plan = plan_of("K/99998 R/1", Scarf { threads: 100_000, picks: 100_000 })
   found = needs(plan, Supply { density: each(1, 1000), waste: 1000, stock: Map() })
   expect found.all(need => need.yards > 0)
 }
