@@ -1,10 +1,23 @@
 #!/bin/sh
-# Runs the built program, $PROGRAM, in an empty folder: on a real scarf, and on the largest one.
+# Runs the built program, $PROGRAM, in an empty folder, for what a simulated machine can't show:
+# - a real scarf, with its picture on a real disk
+# - the largest scarves and setts: singly, in pairs, moved, short of yarn and with a stray word
+# - that a refused picture leaves no file, that lost output is a failure, and that --help works
 set -eu
 
 # Adds up the Wind column of the plan in the file named.
 wound() {
   awk '/^Warp:/ { on = 1; getline; next } /^$/ { on = 0 } on { n += $2 } END { print n }' "$1"
+}
+
+# Runs the program with the arguments after the first, which is the exit code that it must give.
+# Its messages go to the file `errors`.
+exits_with() {
+  expected=$1
+  shift
+  code=0
+  "$PROGRAM" "$@" 2> errors || code=$?
+  test "$code" -eq "$expected"
 }
 
 "$PROGRAM" R/72 B8 K12 Y2 K4 W4 K4 G16 R8 K4 R4 W/2 --width 8 --length 60 --epi 20 \
@@ -14,9 +27,7 @@ test "$(head -n 2 scarf.ppm | tr '\n' ' ')" = 'P6 640 4800 '
 test "$(wc -c < scarf.ppm)" -eq $((16 + 640 * 4800 * 3))
 
 # The most threads each way, and a stripe for every thread. The shortage makes it search twice.
-code=0
-"$PROGRAM" K1 R1 --threads 100000 --length 100 --epi 1000 --stock K=1 > plan 2> errors || code=$?
-test "$code" -eq 1
+exits_with 1 K1 R1 --threads 100000 --length 100 --epi 1000 --stock K=1 > plan
 test "$(wound plan)" -eq 100000
 grep -q 'short by' plan
 
@@ -53,9 +64,7 @@ grep -qx 'At 99994 picks, K would be short by 12 yards.' plan
 grep -qx 'With the best-looking layout and 99990 picks, K would be short by 1 yard.' plan
 
 # A stray word is found after the longest sett.
-code=0
-"$PROGRAM" $(cat sett) --threads 100000 --thinnest 1 G100 > plan 2> errors || code=$?
-test "$code" -eq 2
+exits_with 2 $(cat sett) --threads 100000 --thinnest 1 G100 > plan
 test ! -s plan
 grep -q 'G100 stands apart' errors
 
@@ -63,9 +72,7 @@ grep -q 'G100 stands apart' errors
 mkdir pictures
 echo 'as it was' > pictures/old.ppm
 for name in old new; do
-  code=0
-  "$PROGRAM" K4 R6 --threads 100000 --zoom 32 --out "pictures/$name.ppm" > plan 2> errors || code=$?
-  test "$code" -eq 2
+  exits_with 2 K4 R6 --threads 100000 --zoom 32 --out "pictures/$name.ppm" > plan
   test ! -s plan
   grep -q 'too large to draw at any zoom' errors
 done
@@ -74,9 +81,7 @@ test "$(cat pictures/old.ppm)" = 'as it was'
 
 # A plan that can't be printed isn't a success.
 if [ -w /dev/full ]; then
-  code=0
-  "$PROGRAM" K4 R6 --threads 30 > /dev/full 2> errors || code=$?
-  test "$code" -eq 3
+  exits_with 3 K4 R6 --threads 30 > /dev/full
 fi
 
 "$PROGRAM" --help | grep -q usage
