@@ -32,13 +32,12 @@ README.md explains the weaver's words. "I" is the weaver.
 - A word that stands apart is the first one after an option that follows some of the sett. The
   message names the word before the gap too, since either may be the slip. `--` isn't an option.
 - `--width`, `--length` and `--epi` take up to three decimals. `--stock` and `--waste` take none.
-- A width or a length is rounded to the nearest thread, or pair, and a half goes up. Nothing is
-  added for draw-in, shrinkage in the wash or floating selvedges.
-- A count, the width and the length are each at most 100,000 threads, after that rounding.
+- A width or a length that's halfway between two threads, or pairs, goes up. Nothing is added for
+  draw-in, shrinkage in the wash or floating selvedges.
+- A count, the width and the length are each at most 100,000 threads, after rounding.
 - If an option is given twice, the last value wins, with no warning. But `--stock` or `--color`
   twice for one yarn is refused, as it is for a yarn that isn't in the sett.
-- A scarf that can't hold every stripe at its thinnest is refused, with the width that would do. An
-  odd `--threads` with `--pairs` is refused as odd, even if it's too narrow as well.
+- An odd `--threads` with `--pairs` is refused as odd, even if it's too narrow as well.
 
 ### The layout
 - A sett is never enlarged, and a stripe that's already below `--thinnest` is left as it is, except
@@ -53,7 +52,7 @@ README.md explains the weaver's words. "I" is the weaver.
 - The five points are measured before rounding, from the truest layout with any pivot that
   `--center` allows, and exactly five is allowed. In pairs, only layouts in pairs count.
 - Within them, the fit prefers good edges, then the sett unchanged, then true proportions and a
-  large repeat. If no layout has good edges, the best one is printed with a remark.
+  large repeat. If none of them has good edges, the best one is printed with a remark.
 - So a sett that fits may still lose over a quarter of its size for a good edge. No option keeps it
   as it is, and the plan doesn't say that it would have fitted.
 - Each 1% of truer proportions is worth about 4% of the repeat's size. So is having equal sides, or
@@ -69,8 +68,7 @@ README.md explains the weaver's words. "I" is the weaver.
 
 ### The stock
 - If the stock doesn't cover the best-looking layout, the choice is made again among the tried
-  layouts that it covers, measuring from the truest of those. If it covers none, the best-looking
-  one is printed with its shortages.
+  layouts that it covers, measuring the five points from the truest of those.
 - Rarely, a shortage is reported though a scale between two that were tried would be covered.
 - The layout is chosen for the length that I asked for. So the plan may say that the best-looking
   one needs more yarn, though the stock would cover it at the length that the weft was moved to.
@@ -91,6 +89,6 @@ README.md explains the weaver's words. "I" is the weaver.
   bring a refusal or avoid one.
 
 ### The picture
-- A color's transparency is ignored. At `--zoom 1` the picture has the exact colors, with no shading.
+- A color's transparency is ignored. At `--zoom 1` the colors are exact, with no shading.
 - The picture goes only to a file. If I send the plan to that file too, the plan is lost, with no
   warning.

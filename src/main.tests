@@ -1,6 +1,6 @@
 // Runs the real main on a simulated machine. The tests here are of a whole plan, and those in
 // command/ take one subject each, with the setts and helpers that are declared here.
-import server/scenarios { CommandResult, run_command }
+import server/scenarios { CommandResult, read_file_bytes, run_command }
 import ./printout
 import ./requests { Request }
 import ./samples { SmallCounts }
@@ -23,6 +23,54 @@ pub fn refusal(message: Str) -> CommandResult {
 }
 
 pub fn before_weft(ran: CommandResult) -> Str { ran.stdout.cut_text("\nWeft: ").0 }
+
+test "README's scarf is planned and drawn as it's shown there" with scenarios {
+  with_tool(() => {
+    scarf = "K/4 R96 K96 Y/4 --width 8 --length 60 --epi 12"
+    expect run_command("{scarf} --stock K=250 --stock R=200 --out scarf.ppm") == CommandResult {
+      stdout: """
+        Sett, from the center out: K/2 R19 K19 Y/2
+        Yarn    Was  Now
+        K         4    2  thin line kept
+        R        96   19
+        K        96   19
+        Y         4    2  thin line kept
+        Repeat  392   80
+
+        The scarf is 1.20 repeats wide, and its proportions are off by 3.0%.
+        The edges fall in a broad stripe.
+        The two sides match exactly.
+
+        Warp: 96 threads, from left to right
+        Yarn  Wind  Total
+        K        7      7  cut from 19
+        Y        2      9  pivot
+        K       19     28
+        R       19     47
+        K        2     49  center
+        R       19     68
+        K       19     87
+        Y        2     89  pivot
+        K        7     96  cut from 19
+
+        Weft: 720 picks, from top to bottom
+        Y1 K19 R19 K2 R19 K19 Y2 K19 R19 K2 R19 K19 Y2 K19 R19 K2 R19 K19 Y2 K19
+        R19 K2 R19 K19 Y2 K19 R19 K2 R19 K19 Y2 K19 R19 K2 R19 K19 Y2 K19 R19 K2
+        R19 K19 Y2 K19 R19 K2 R19 K19 Y2 K19 R19 K2 R19 K19 Y1
+        The weft ends poorly. It would end well at 718 or 736 picks.
+
+        Yarn, with 10% take-up and 24 inches of loom waste
+        Yarn  Ends  Picks  Yards  Stock
+        K       54    360    223    250
+        R       38    342    179    200
+        Y        4     18     15      ?
+
+        """,
+    }
+
+    expect read_file_bytes("scarf.ppm") is some(picture) and picture.starts_with("P6\n384 2880\n")
+  })
+}
 
 type ExtraThreads = Int where 0 <= it <= 300
 

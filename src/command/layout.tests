@@ -234,7 +234,7 @@ test "a stripe that wasn't reduced is still broad when a line grows level with i
   })
 }
 
-test "README's scarf has no odd stripe in pairs" with scenarios {
+test "a real tartan has no odd stripe in pairs" with scenarios {
   with_tool(() => {
     stewart = run_command("{stewart_sett} --width 8 --pairs --epi 20").stdout
     expect stewart.starts_with(
