@@ -13,12 +13,8 @@ pub data Brief { sett: Sett, scarf: Scarf, center: Center, supply: Supply?, end_
 // The plan, and all else that the report needs. `findings` is none if no length was given.
 pub data Design { plan: Plan, findings: Findings? }
 
-pub data Findings {
-  supply: Supply,
-  // what the best-looking layout lacks, if the stock changed the layout
-  passed_over: PlanShortage?,
-  ending: Ending,
-}
+// If the stock changed the layout, `passed_over` is what the best-looking one lacks.
+pub data Findings { supply: Supply, passed_over: PlanShortage?, ending: Ending }
 
 // The stock covers the plan, or there's no length to check it for.
 pub spec fn Design.is_covered(self) -> Bool {

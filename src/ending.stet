@@ -22,7 +22,8 @@ pub fn judge(plan: Plan) -> Verdict {
   if picks < needed { return :too_short(needed) }
   if weft_ends_well(plan) { return :good }
 
-  lengths = good_weft_lengths(plan)
+  // The ends come round again after a repeat on each side, so the nearest is no further than that.
+  lengths = good_weft_lengths(plan, min(picks + 2 * plan.reduced.repeat(), max_threads))
   :poor(lengths.last_where(good => good < picks), lengths.first_where(good => good > picks))
 }
 
@@ -35,9 +36,9 @@ spec fn is_same_sett(plan: Plan, other: Plan) -> Bool {
     and plan.scarf.unit == other.scarf.unit
 }
 
-// Returns, in order, each number of picks at which the plan's sett would have every stripe whole on
-// both sides, and two good ends that are equal. In pairs, they have to be even too.
-fn good_weft_lengths(plan: Plan) -> List<Threads> {
+// Returns, in order, each number of picks up to `most` at which the plan's sett would have every
+// stripe whole on both sides, and two good ends that are equal. In pairs, they have to be even too.
+fn good_weft_lengths(plan: Plan, most: Threads) -> List<Threads> {
   // Asking again for one of these gives such a weft, as long as it gives the same sett.
   claim every picks in result {
     every again: Plan {
@@ -63,7 +64,7 @@ fn good_weft_lengths(plan: Plan) -> List<Threads> {
   (center, fewest) = (plan.reduced.stripes[0].threads, span(plan.reduced))
   averages = edges.averages_of(plan)
   var lengths = List<Threads>()
-  for at, run in last_runs(plan.reduced, (max_threads - center) / 2) {
+  for at, run in last_runs(plan.reduced, (most - center) / 2) {
     if plan.scarf.unit.splits(run.threads) { continue }
     picks = center + 2 * (at + 1)
     if picks >= fewest and edges.edge_at(run, plan, averages) == :broad_stripe {

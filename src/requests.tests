@@ -205,11 +205,12 @@ fn Request.check_weft_ends(self, printed: Printout, picks: Int) {
   expect printed.says_weft_ends_poorly == is_poor
   if not is_poor { return }
 
-  // The ends come round again after a repeat on each side, so there's no need to look further.
+  // The ends come round again after a repeat on each side, and the program looks no further.
+  // This looks twice as far, so as not to rely on that.
   period = 2 * one_repeat(printed.sett).size
   fewest = threads_of(printed.sett[1..] + printed.sett).size
   var shorter: Int? = none, longer: Int? = none
-  for other in fewest..=picks + period {
+  for other in fewest..=picks + 2 * period {
     (top, bottom) = weft_ends(printed, other)
     if top != bottom or not @ends_well(printed, other) { continue }
     if @is_in_pairs and top.kept % 2 == 1 { continue }
